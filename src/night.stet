@@ -1,0 +1,34 @@
+// What the manager enters about one night.
+import time
+import ./money { Amount }
+
+pub const minutes_per_day = 1440
+
+// Minutes since the midnight that begins the night's date, so 01:00 the next morning is 1500.
+pub type Minute = Int where 0 <= it <= 2 * minutes_per_day
+
+// A stretch of time, which includes its start and not its end.
+pub data Span { start: Minute, end: Minute } where start < end
+
+// What a minute of work in a role counts for.
+pub type Weight = Decimal(2) where 0 <= it <= 1_000_000
+
+pub data Period { name: Text, span: Span, tips: Amount }
+pub data Shift { person: Text, role: Text, weight: Weight, span: Span }
+pub data Night { date: time.Date, periods: List<Period>, shifts: List<Shift> }
+
+pub fn Span.shared_minutes(self, other: Span) -> Minute {
+  claim (result > 0) == (@start < other.end and other.start < @end)
+
+  max(min(@end, other.end) - max(@start, other.start), 0)
+}
+
+// Returns everyone who worked, once each, in the order that breaks ties. That's by name, starting
+// one person further on each day, so that the odd cent doesn't always go to the same one.
+pub fn Night.crew(self) -> List<Text> {
+  var names = @shifts.map(shift => shift.person).sorted()
+  names.dedup()
+  if names.is_empty() { return names }
+  first = @date.day_number().floor_mod(names.size)
+  names[first..] + names[..first]
+}

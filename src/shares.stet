@@ -1,0 +1,86 @@
+// Shares out one period's tips, in proportion to minutes worked times role weight.
+import ./money { Money }
+import ./night { Period, Shift }
+
+// Minutes times weight.
+pub type Points = Decimal(2)
+
+pub data Share { person: Text, points: Points, amount: Money }
+
+// How a period's tips were shared. There's a share for each of the crew, even if it's 0.
+pub data Split { period: Period, shares: List<Share> }
+
+// A period has tips, and nobody in a role with any weight worked during it.
+pub data NobodyToShare { period: Text }
+
+pub spec fn worked_in(person: Text, period: Period, shifts: [Shift]) -> Bool {
+  any shift in shifts {
+    shift.person == person
+      and shift.span.start < period.span.end
+      and period.span.start < shift.span.end
+  }
+}
+
+pub fn shift_points(shift: Shift, period: Period) -> Points {
+  Points.units(shift.weight.units * shift.span.shared_minutes(period.span))
+}
+
+fn person_points(person: Text, period: Period, shifts: [Shift]) -> Points {
+  claim result >= 0
+  claim result == 0 or worked_in(person, period, shifts)
+
+  var points: Points = 0
+  for shift in shifts {
+    if shift.person == person { points += shift_points(shift, period) }
+  }
+
+  points
+}
+
+// Each share is rounded down, and the cents that are left go to those who lost the most by that, or
+// in a tie to whoever comes first in `crew`.
+pub fn split(period: Period, shifts: [Shift], crew: [Text]) -> Split {
+  claim if succeeds { result.period == period and result.shares.size == crew.size }
+  claim if succeeds {
+    every at, share in result.shares { share.person == crew[at] }
+  }
+
+  // Every cent goes to someone.
+  claim if succeeds {
+    result.shares.sum(share => share.amount.units) == period.tips.units
+  }
+
+  // Nobody shares in tips from a period that they didn't work, and nobody's share is negative.
+  claim if succeeds {
+    every share in result.shares {
+      share.amount == 0 or (share.amount > 0 and worked_in(share.person, period, shifts))
+    }
+  }
+
+  // Each share is less than a cent from tips * points / all points.
+  claim if succeeds and period.tips > 0 {
+    all_points = result.shares.sum(share => share.points.units)
+    every share in result.shares {
+      -all_points
+        < share.amount.units * all_points - period.tips.units * share.points.units
+        < all_points
+    }
+  }
+
+  points = crew.map(person => person_points(person, period, shifts))
+  tips: Money = period.tips
+  amounts = if tips == 0 {
+    List.filled(crew.size, tips)
+  } else {
+    tips.split_by_weights(points.map(each => each.units))
+      else fail NobodyToShare { period: period.name }
+  }
+
+  shares = List.filled_by(crew.size, at => Share {
+    person: crew[at],
+    points: points[at],
+    amount: amounts[at],
+  })
+
+  Split { period, shares }
+}
