@@ -10,8 +10,12 @@ pub type Minute = Int where 0 <= it <= 2 * minutes_per_day
 // A stretch of time, which includes its start and not its end.
 pub data Span { start: Minute, end: Minute } where start < end
 
+pub type Hundredths = Decimal(2)
+
+pub const max_weight: Hundredths = 1_000_000
+
 // What a minute of work in a role counts for.
-pub type Weight = Decimal(2) where 0 <= it <= 1_000_000
+pub type Weight = Hundredths where 0 <= it <= max_weight
 
 pub data Period { name: Text, span: Span, tips: Amount }
 pub data Shift { person: Text, role: Text, weight: Weight, span: Span }

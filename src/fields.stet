@@ -1,0 +1,68 @@
+// Reads the single words of a night file: numbers, dates and times.
+import time
+import ./money { Amount, Money, max_amount }
+import ./night { Hundredths, Minute, Span, Weight, max_weight, minutes_per_day }
+
+// What's wrong, in words for the manager.
+pub data Mistake { message: Text }
+
+// Minutes since midnight.
+pub type ClockTime = Int where 0 <= it < minutes_per_day
+
+// Decimal's own reader also takes signs, exponents and 1.000, which here would be typing mistakes.
+fn is_plain_number(word: Str) -> Bool {
+  (whole, fraction) = word.cut('.')
+  places = fraction else ""
+  whole.bytes.all(b => b.is_digit()) and places.bytes.all(b => b.is_digit()) and places.size <= 2
+}
+
+pub fn amount(word: Str) -> Amount {
+  if is_plain_number(word) and Money.read(word) is some(value) and 0 <= value <= max_amount {
+    return value
+  }
+
+  fail Mistake { message: "'{word}' isn't an amount such as 12.50, from 0 to {max_amount}" }
+}
+
+pub fn weight(word: Str) -> Weight {
+  if is_plain_number(word) and Hundredths.read(word) is some(value) and 0 <= value <= max_weight {
+    return value
+  }
+
+  fail Mistake { message: "'{word}' isn't a weight such as 0.75, from 0 to {max_weight}" }
+}
+
+pub fn date(word: Str) -> time.Date {
+  time.Date.parse(word) else fail Mistake { message: "'{word}' isn't a date such as 2027-01-08" }
+}
+
+// The hour needs both its digits, so that 3:00 in the afternoon isn't taken for the morning.
+pub fn clock_time(word: Str) -> ClockTime {
+  if word == "24:00" { return 0 }
+  if word.size == 5 and time.TimeOfDay.parse(word) is some(clock) {
+    return clock.hour * 60 + clock.minute
+  }
+
+  fail Mistake { message: "'{word}' isn't a 24-hour time such as 09:30 or 17:00" }
+}
+
+pub fn clock_text(minute: Minute) -> Text {
+  "{(minute / 60 % 24).zero_pad(2)}:{(minute % 60).zero_pad(2)}"
+}
+
+// A time that's earlier than `day_start` is after midnight.
+pub fn span(word: Str, day_start: ClockTime) -> Span {
+  (first, some(last)) = word.cut('-')
+    else fail Mistake { message: "'{word}' isn't a span of time such as 17:00-23:30" }
+  from = clock_time(first)
+  to = clock_time(last)
+  start = if from < day_start { from + minutes_per_day } else { from }
+  end = if to <= day_start { to + minutes_per_day } else { to }
+  if start >= end {
+    fail Mistake {
+      message: "{word} doesn't end after it starts, in a day that starts at {clock_text(day_start)}",
+    }
+  }
+
+  Span { start, end }
+}

@@ -1,0 +1,123 @@
+// Reads a night file. README.md describes its lines, which may come in any order.
+import time
+import unicode
+import ./fields { ClockTime, Mistake }
+import ./money { Amount, max_amount }
+import ./night { Night, Period, Shift, Weight }
+
+const default_day_start = 5 * 60
+
+// There's no line number if something is missing from the whole file.
+pub data Invalid { line_number: Int?, message: Text }
+
+table Keyword | word: Str    | operands: Str               | is_setting: Bool {
+  date        | "date"       | "YYYY-MM-DD"                | true
+  day_starts  | "day-starts" | "HH:MM"                     | true
+  role        | "role"       | "ROLE WEIGHT"               | true
+  tips        | "tips"       | "PERIOD HH:MM-HH:MM AMOUNT" | false
+  shift       | "shift"      | "PERSON ROLE HH:MM-HH:MM"   | false
+}
+
+type Line { number: Int, keyword: Keyword, operands: List<Text> }
+type Role { name: Text, weight: Weight }
+
+// What has been read so far. The keys of the maps come from `unicode.name_key`.
+type Draft {
+  date: time.Date? = none,
+  day_start: ClockTime? = none,
+  roles: Map<Text, Role> = Map(),
+  periods: Map<Text, Period> = Map(),
+  total_tips: Amount = 0,
+  spellings: Map<Text, Text> = Map(),
+  shifts: List<Shift> = [],
+}
+
+pub fn parse(text: Str) -> Night {
+  lines = split_lines(text)
+  var draft = Draft {}
+
+  // Settings are read first, since the other lines refer to them.
+  for line in lines.sorted_by(line => not line.keyword.is_setting) {
+    draft.add(line) catch e {
+      fail Invalid { line_number: line.number, message: e.message }
+    }
+  }
+
+  date = draft.date else fail Invalid { line_number: none, message: "there's no date line" }
+  Night { date, periods: draft.periods.values(), shifts: draft.shifts }
+}
+
+fn split_lines(text: Str) -> List<Line> {
+  var lines = List<Line>()
+  for index, line in text.trim_prefix("\u{feff}").lines() {
+    number = index + 1
+    words = line.cut('#').0.words().map(word => Text(word))
+    first = words.first() else continue
+    if words.any(word => word.char_list().any(c => c.is_unsafe_to_print())) {
+      fail Invalid { line_number: number, message: "there's a control character in this line" }
+    }
+
+    keyword = Keyword.all.first_where(each => each.word.equals_no_case_ascii(first)) else {
+      choices = Keyword.all.map(each => each.word).join(", ")
+      fail Invalid { line_number: number, message: "'{first}' isn't one of {choices}" }
+    }
+
+    lines.push(Line { number, keyword, operands: copy words[1..] })
+  }
+
+  lines
+}
+
+fn repeated(what: Str) -> Mistake { Mistake { message: "{what} is given twice" } }
+
+fn Draft.add(edit self, line: Line) {
+  words = line.operands
+  match (line.keyword, words[..]) {
+    (:date, [date]) => {
+      if @date is not none { fail repeated("the date") }
+      @date = fields.date(date)
+    }
+    (:day_starts, [clock]) => {
+      if @day_start is not none { fail repeated("the start of the day") }
+      @day_start = fields.clock_time(clock)
+    }
+    (:role, [name, weight]) => @add_role(name, weight)
+
+    // The name of a period or a person may have several words.
+    (:tips, [_, .., span, tips]) => @add_period(words[..words.size - 2].join(" "), span, tips)
+    (:shift, [_, .., role, span]) => @add_shift(words[..words.size - 2].join(" "), role, span)
+    else => fail Mistake { message: "expected {line.keyword.word} {line.keyword.operands}" }
+  }
+}
+
+fn Draft.add_role(edit self, name: Str, weight: Str) {
+  key = unicode.name_key(name)
+  if @roles.has(key) { fail repeated("the role {name}") }
+  @roles[key] = Role { name, weight: fields.weight(weight) }
+}
+
+fn Draft.add_period(edit self, name: Str, span: Str, tips: Str) {
+  key = unicode.name_key(name)
+  if @periods.has(key) { fail repeated("the period {name}") }
+  period = Period {
+    name,
+    span: fields.span(span, @day_start else default_day_start),
+    tips: fields.amount(tips),
+  }
+
+  @total_tips = Amount.of(@total_tips + period.tips)
+    else fail Mistake { message: "the tips come to more than {max_amount}" }
+  @periods[key] = period
+}
+
+fn Draft.add_shift(edit self, name: Str, role_name: Str, span_text: Str) {
+  span = fields.span(span_text, @day_start else default_day_start)
+  role = @roles.get(unicode.name_key(role_name))
+    else fail Mistake { message: "there's no role line for '{role_name}'" }
+  person = copy @spellings.get_or_insert(unicode.name_key(name), name)
+  if @shifts.any(other => other.person == person and other.span.shared_minutes(span) > 0) {
+    fail Mistake { message: "{person} already has a shift during {span_text}" }
+  }
+
+  @shifts.push(Shift { person, role: role.name, weight: role.weight, span })
+}

@@ -1,0 +1,65 @@
+import ./night { Span }
+
+const start = "date 2027-01-08\nrole server 1\n"
+
+// Returns the complaint about these lines, which begin at line 3.
+fn complaint(lines: Str) -> Text {
+  _ = parse(start + lines) catch e { return "{e.line_number else 0}: {e.message}" }
+  "accepted"
+}
+
+test "lines come in any order, with comments, and with names of several words" {
+  night = parse("""
+    shift Mary  Ann Busser 22:00-06:00  # until the morning
+
+    Tips late bar 23:00-02:00 80.5
+    role busser 0.5
+    day-starts 06:00
+    date 2027-01-08
+    """)
+
+  expect "{night.date}" == "2027-01-08"
+  expect night.periods
+    == [Period { name: "late bar", span: Span { start: 1380, end: 1560 }, tips: 80.50 }]
+  expect night.shifts == [
+    Shift {
+      person: "Mary Ann",
+      role: "busser",
+      weight: 0.5,
+      span: Span { start: 1320, end: 1800 },
+    },
+  ]
+}
+
+test "a file from Windows is read" {
+  expect parse("\u{feff}date 2027-01-08\r\ntips lunch 11:00-15:00 5\r\n").periods.size == 1
+}
+
+test "a name is one person whatever its case, and keeps its first spelling" {
+  night = parse(start + "shift Zoë server 11:00-15:00\nshift ZOË server 15:00-18:00")
+  expect night.crew() == ["Zoë"]
+}
+
+test "nobody works two shifts at once" {
+  expect complaint("shift Ana server 11:00-15:00\nshift ana server 14:59-18:00")
+    == "4: Ana already has a shift during 14:59-18:00"
+}
+
+test "nothing is given twice" {
+  expect complaint("date 2027-01-09") == "3: the date is given twice"
+  expect complaint("role Server 2") == "3: the role Server is given twice"
+  expect complaint("day-starts 04:00\nday-starts 04:00") == "4: the start of the day is given twice"
+  expect complaint("tips bar 11:00-15:00 5\ntips Bar 17:00-19:00 5")
+    == "4: the period Bar is given twice"
+}
+
+test "a mistake is reported with its line" {
+  expect complaint("tip lunch 11:00-15:00 5").starts_with("3: 'tip' isn't one of date, ")
+  expect complaint("tips 11:00-15:00 5") == "3: expected tips PERIOD HH:MM-HH:MM AMOUNT"
+  expect complaint("shift Ana cook 11:00-15:00") == "3: there's no role line for 'cook'"
+  expect complaint("shift A\u{1b}na server 11:00-15:00")
+    == "3: there's a control character in this line"
+  expect complaint("tips a 11:00-15:00 1000000000\ntips b 11:00-15:00 0.01")
+    == "4: the tips come to more than 1000000000.00"
+  expect parse("role server 1") fails Invalid { line_number: none, message: "there's no date line" }
+}
