@@ -18,3 +18,12 @@ shift Ben      busser    11:30-19:00
 shift Ben      server    19:00-23:00
 shift Carmen   bartender 17:00-01:00
 shift Mary Ann server    18:00-00:30
+
+# drawer VALUE x COUNT
+drawer 50   x 3
+drawer 20   x 31
+drawer 10   x 6
+drawer 5    x 9
+drawer 1    x 14
+drawer 0.25 x 7
+drawer 0.10 x 3

@@ -1,5 +1,6 @@
 // Reads the single words of a night file: numbers, dates and times.
 import time
+import ./cash { Count, Denomination }
 import ./money { Amount, Money, max_amount }
 import ./night { Hundredths, Minute, Span, Weight, max_weight, minutes_per_day }
 
@@ -22,6 +23,15 @@ pub fn amount(word: Str) -> Amount {
   }
 
   fail Mistake { message: "'{word}' isn't an amount such as 12.50, from 0 to {max_amount}" }
+}
+
+pub fn denomination(word: Str) -> Denomination {
+  Denomination.of(amount(word)) else fail Mistake { message: "no note or coin is worth 0" }
+}
+
+pub fn count(word: Str) -> Count {
+  if word.parse_digits(10) is some(number) and Count.of(number) is some(pieces) { return pieces }
+  fail Mistake { message: "'{word}' isn't a count such as 12, from 0 to {max_amount.units}" }
 }
 
 pub fn weight(word: Str) -> Weight {

@@ -9,6 +9,9 @@ const friday = """
   tips lunch 11:00-15:00 10.40
   shift Ben busser 17:00-23:00
   shift Ana server 11:00-23:00
+  drawer 20 x 2
+  drawer 10 x 2
+  drawer 0.25 x 3
   """
 
 const friday_sheet = """
@@ -54,7 +57,7 @@ test "a night that can't be used is refused with the reason" with scenarios {
     write_file("night", "")
     expect run_command("plan night") == failure(1, "night: there's no date line")
     write_file("night", friday + "\nshift Cy cook 17:00-23:00")
-    expect run_command("plan night") == failure(1, "night:8: there's no role line for 'cook'")
+    expect run_command("plan night") == failure(1, "night:11: there's no role line for 'cook'")
     write_file("night", friday + "\ntips late 23:00-01:00 5")
     expect run_command("plan night")
       == failure(1, "night: late has tips, and nobody with a weight above 0 worked then")

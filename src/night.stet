@@ -1,5 +1,6 @@
 // What the manager enters about one night.
 import time
+import ./cash { Stack }
 import ./money { Amount }
 
 pub const minutes_per_day = 1440
@@ -19,7 +20,13 @@ pub type Weight = Hundredths where 0 <= it <= max_weight
 
 pub data Period { name: Text, span: Span, tips: Amount }
 pub data Shift { person: Text, role: Text, weight: Weight, span: Span }
-pub data Night { date: time.Date, periods: List<Period>, shifts: List<Shift> }
+
+pub data Night {
+  date: time.Date,
+  periods: List<Period>,
+  shifts: List<Shift>,
+  drawer: List<Stack>,  // One stack for each value, with the largest first.
+}
 
 pub fn Span.shared_minutes(self, other: Span) -> Minute {
   claim (result > 0) == (@start < other.end and other.start < @end)

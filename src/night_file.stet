@@ -1,8 +1,9 @@
 // Reads a night file. README.md describes its lines, which may come in any order.
 import time
 import unicode
+import ./cash { Stack }
 import ./fields { ClockTime, Mistake }
-import ./money { Amount, max_amount }
+import ./money { Amount, Money, max_amount }
 import ./night { Night, Period, Shift, Weight }
 
 const default_day_start = 5 * 60
@@ -16,6 +17,7 @@ table Keyword | word: Str    | operands: Str               | is_setting: Bool {
   role        | "role"       | "ROLE WEIGHT"               | true
   tips        | "tips"       | "PERIOD HH:MM-HH:MM AMOUNT" | false
   shift       | "shift"      | "PERSON ROLE HH:MM-HH:MM"   | false
+  drawer      | "drawer"     | "VALUE x COUNT"             | false
 }
 
 type Line { number: Int, keyword: Keyword, operands: List<Text> }
@@ -30,6 +32,8 @@ type Draft {
   total_tips: Amount = 0,
   spellings: Map<Text, Text> = Map(),
   shifts: List<Shift> = [],
+  drawer: List<Stack> = [],
+  total_cash: Amount = 0,
 }
 
 pub fn parse(text: Str) -> Night {
@@ -43,8 +47,18 @@ pub fn parse(text: Str) -> Night {
     }
   }
 
-  date = draft.date else fail Invalid { line_number: none, message: "there's no date line" }
-  Night { date, periods: draft.periods.values(), shifts: draft.shifts }
+  date = draft.date else fail missing(:date)
+  if draft.drawer.is_empty() { fail missing(:drawer) }
+  Night {
+    date,
+    periods: draft.periods.values(),
+    shifts: draft.shifts,
+    drawer: draft.drawer.sorted_by(stack => -stack.value.units),
+  }
+}
+
+fn missing(keyword: Keyword) -> Invalid {
+  Invalid { line_number: none, message: "there's no {keyword.word} line" }
 }
 
 fn split_lines(text: Str) -> List<Line> {
@@ -82,6 +96,7 @@ fn Draft.add(edit self, line: Line) {
       @day_start = fields.clock_time(clock)
     }
     (:role, [name, weight]) => @add_role(name, weight)
+    (:drawer, [value, "x" | "X", count]) => @add_stack(value, count)
 
     // The name of a period or a person may have several words.
     (:tips, [_, .., span, tips]) => @add_period(words[..words.size - 2].join(" "), span, tips)
@@ -120,4 +135,18 @@ fn Draft.add_shift(edit self, name: Str, role_name: Str, span_text: Str) {
   }
 
   @shifts.push(Shift { person, role: role.name, weight: role.weight, span })
+}
+
+fn Draft.add_stack(edit self, value: Str, count: Str) {
+  stack = Stack { value: fields.denomination(value), count: fields.count(count) }
+  if @drawer.any(other => other.value == stack.value) {
+    fail repeated("the count of {stack.value}")
+  }
+
+  if stack.count > (max_amount - @total_cash).units / stack.value.units {
+    fail Mistake { message: "the drawer comes to more than {max_amount}" }
+  }
+
+  @total_cash += Money.units(stack.value.units * stack.count)
+  @drawer.push(stack)
 }

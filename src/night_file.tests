@@ -1,10 +1,11 @@
 import ./night { Span }
 
 const start = "date 2027-01-08\nrole server 1\n"
+const drawer = "\ndrawer 100 x 0"
 
 // Returns the complaint about these lines, which begin at line 3.
 fn complaint(lines: Str) -> Text {
-  _ = parse(start + lines) catch e { return "{e.line_number else 0}: {e.message}" }
+  _ = parse(start + lines + drawer) catch e { return "{e.line_number else 0}: {e.message}" }
   "accepted"
 }
 
@@ -15,10 +16,13 @@ test "lines come in any order, with comments, and with names of several words" {
     Tips late bar 23:00-02:00 80.5
     role busser 0.5
     day-starts 06:00
+    drawer .25 x 8
+    drawer 20 X 3
     date 2027-01-08
     """)
 
   expect "{night.date}" == "2027-01-08"
+  expect night.drawer == [Stack { value: 20, count: 3 }, Stack { value: 0.25, count: 8 }]
   expect night.periods
     == [Period { name: "late bar", span: Span { start: 1380, end: 1560 }, tips: 80.50 }]
   expect night.shifts == [
@@ -32,11 +36,11 @@ test "lines come in any order, with comments, and with names of several words" {
 }
 
 test "a file from Windows is read" {
-  expect parse("\u{feff}date 2027-01-08\r\ntips lunch 11:00-15:00 5\r\n").periods.size == 1
+  expect parse("\u{feff}date 2027-01-08\r\ntips lunch 11:00-15:00 5\r\n" + drawer).periods.size == 1
 }
 
 test "a name is one person whatever its case, and keeps its first spelling" {
-  night = parse(start + "shift Zoë server 11:00-15:00\nshift ZOË server 15:00-18:00")
+  night = parse(start + "shift Zoë server 11:00-15:00\nshift ZOË server 15:00-18:00" + drawer)
   expect night.crew() == ["Zoë"]
 }
 
@@ -62,4 +66,16 @@ test "a mistake is reported with its line" {
   expect complaint("tips a 11:00-15:00 1000000000\ntips b 11:00-15:00 0.01")
     == "4: the tips come to more than 1000000000.00"
   expect parse("role server 1") fails Invalid { line_number: none, message: "there's no date line" }
+}
+
+test "the drawer has one count for each note or coin" {
+  expect complaint("drawer 1 x 5\ndrawer 1.00 x 2") == "4: the count of 1.00 is given twice"
+  expect complaint("drawer 0 x 5") == "3: no note or coin is worth 0"
+  expect complaint("drawer 5 x -1").starts_with("3: '-1' isn't a count")
+  expect complaint("drawer 5 x 0.25").starts_with("3: '0.25' isn't a count")
+  expect complaint("drawer 5 12") == "3: expected drawer VALUE x COUNT"
+  expect complaint("drawer 10 x 100000000") == "accepted"
+  expect complaint("drawer 10 x 100000000\ndrawer 0.01 x 1")
+    == "4: the drawer comes to more than 1000000000.00"
+  expect parse(start) fails Invalid { line_number: none, message: "there's no drawer line" }
 }
