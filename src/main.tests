@@ -28,6 +28,19 @@ const friday_sheet = """
     Ben    360 x 0.5 busser  180.00  10.00
     Total                    540.00  30.00
 
+  Envelopes
+    Name   Earned   Paid     Carried  Contents
+    Ana     30.40  30.25  0.15 short  20x1 + 10x1 + 0.25x1
+    Ben     10.00  10.00        even  10x1
+    Total   40.40  40.25  0.15 short
+
+  Drawer
+    Value  Opening   Paid  Retained
+       20        2      1         1
+       10        2      2         0
+     0.25        3      1         2
+     Cash    60.75  40.25     20.50
+
   """
 
 fn with_tool(scene: fn()) {

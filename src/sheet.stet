@@ -1,8 +1,10 @@
 // The sheet that the staff see. It has every number that they need to check it with a calculator.
 import unicode
+import ./cash { Stack, Till }
 import ./fields { clock_text }
+import ./money { Money }
 import ./night { Night, Period, Shift }
-import ./payout { Payout }
+import ./payout { Payee, Payout }
 import ./shares { Split }
 
 pub fn render(night: Night, payout: Payout) -> Text {
@@ -11,6 +13,8 @@ pub fn render(night: Night, payout: Payout) -> Text {
     sections.push(period_section(split, night.shifts))
   }
 
+  sections.push(envelope_section(payout))
+  sections.push(drawer_section(payout.till))
   sections.join("\n")
 }
 
@@ -46,4 +50,48 @@ fn work_text(person: Text, period: Period, shifts: [Shift]) -> Text {
   }
 
   terms.join(" + ")
+}
+
+fn balance_text(balance: Money) -> Text {
+  if balance > 0 { "{balance} short" } else if balance < 0 { "{-balance} over" } else { "even" }
+}
+
+fn value_text(value: Money) -> Text { Text(value.text().trim_suffix(".00")) }
+
+fn contents_text(envelope: [Stack]) -> Text {
+  terms = envelope
+    .filter(stack => stack.count > 0)
+    .map(stack => "{value_text(stack.value)}x{stack.count}")
+  if terms.is_empty() { "empty" } else { terms.join(" + ") }
+}
+
+fn envelope_section(payout: Payout) -> Text {
+  var rows = List<List<Text>>(), all_paid: Money = 0
+  for at, payee in payout.payees {
+    paid = payout.paid(at)
+    all_paid += paid
+    rows.push(envelope_row(payee, paid) + [contents_text(payout.till.envelopes[at])])
+  }
+
+  rows.sort_by(row => unicode.name_key(row[0]))
+  rows.insert(0, ["Name", "Earned", "Paid", "Carried", "Contents"])
+  everyone = Payee { person: "Total", earned: payout.payees.sum(payee => payee.earned) }
+  rows.push(envelope_row(everyone, all_paid))
+  section("Envelopes", rows, [:left, :right, :right, :right])
+}
+
+fn envelope_row(payee: Payee, paid: Money) -> List<Text> {
+  [payee.person, "{payee.earned}", "{paid}", balance_text(payee.earned - paid)]
+}
+
+fn drawer_section(till: Till) -> Text {
+  var rows: List<List<Text>> = [["Value", "Opening", "Paid", "Retained"]]
+  for kind, stack in till.opening {
+    paid = till.envelopes.sum(envelope => envelope[kind].count)
+    rows.push([value_text(stack.value), "{stack.count}", "{paid}", "{till.retained[kind].count}"])
+  }
+
+  all_paid = till.envelopes.sum(envelope => cash.total(envelope))
+  rows.push(["Cash", "{cash.total(till.opening)}", "{all_paid}", "{cash.total(till.retained)}"])
+  section("Drawer", rows, [:right, :right, :right, :right])
 }
