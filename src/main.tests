@@ -29,17 +29,18 @@ const friday_sheet = """
     Total                    540.00  30.00
 
   Envelopes
-    Name   Earned   Paid     Carried  Contents
-    Ana     30.40  30.25  0.15 short  20x1 + 10x1 + 0.25x1
-    Ben     10.00  10.00        even  10x1
-    Total   40.40  40.25  0.15 short
+    Name   Earned   Paid    Carried  Contents
+    Ana     30.40  30.50  0.10 over  20x1 + 10x1 + 0.25x2
+    Ben     10.00  10.00       even  10x1
+    Total   40.40  40.50  0.10 over
+    No way of filling the envelopes comes closer.
 
   Drawer
     Value  Opening   Paid  Retained
        20        2      1         1
        10        2      2         0
-     0.25        3      1         2
-     Cash    60.75  40.25     20.50
+     0.25        3      2         1
+     Cash    60.75  40.50     20.25
 
   """
 
@@ -74,5 +75,12 @@ test "a night that can't be used is refused with the reason" with scenarios {
     write_file("night", friday + "\ntips late 23:00-01:00 5")
     expect run_command("plan night")
       == failure(1, "night: late has tips, and nobody with a weight above 0 worked then")
+  })
+}
+
+test "max-over 0 never overpays" with scenarios {
+  with_tool(() => {
+    write_file("night", friday + "\nmax-over 0")
+    expect run_command("plan night").stdout.contains("30.25  0.15 short")
   })
 }

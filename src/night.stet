@@ -26,6 +26,7 @@ pub data Night {
   periods: List<Period>,
   shifts: List<Shift>,
   drawer: List<Stack>,  // One stack for each value, with the largest first.
+  max_over: Amount,     // How much more than is due an envelope may hold.
 }
 
 pub fn Span.shared_minutes(self, other: Span) -> Minute {

@@ -7,6 +7,7 @@ import ./money { Amount, Money, max_amount }
 import ./night { Night, Period, Shift, Weight }
 
 const default_day_start = 5 * 60
+const default_max_over: Amount = 5
 
 // There's no line number if something is missing from the whole file.
 pub data Invalid { line_number: Int?, message: Text }
@@ -14,6 +15,7 @@ pub data Invalid { line_number: Int?, message: Text }
 table Keyword | word: Str    | operands: Str               | is_setting: Bool {
   date        | "date"       | "YYYY-MM-DD"                | true
   day_starts  | "day-starts" | "HH:MM"                     | true
+  max_over    | "max-over"   | "AMOUNT"                    | true
   role        | "role"       | "ROLE WEIGHT"               | true
   tips        | "tips"       | "PERIOD HH:MM-HH:MM AMOUNT" | false
   shift       | "shift"      | "PERSON ROLE HH:MM-HH:MM"   | false
@@ -27,6 +29,7 @@ type Role { name: Text, weight: Weight }
 type Draft {
   date: time.Date? = none,
   day_start: ClockTime? = none,
+  max_over: Amount? = none,
   roles: Map<Text, Role> = Map(),
   periods: Map<Text, Period> = Map(),
   total_tips: Amount = 0,
@@ -54,6 +57,7 @@ pub fn parse(text: Str) -> Night {
     periods: draft.periods.values(),
     shifts: draft.shifts,
     drawer: draft.drawer.sorted_by(stack => -stack.value.units),
+    max_over: draft.max_over else default_max_over,
   }
 }
 
@@ -94,6 +98,10 @@ fn Draft.add(edit self, line: Line) {
     (:day_starts, [clock]) => {
       if @day_start is not none { fail repeated("the start of the day") }
       @day_start = fields.clock_time(clock)
+    }
+    (:max_over, [amount]) => {
+      if @max_over is not none { fail repeated("max-over") }
+      @max_over = fields.amount(amount)
     }
     (:role, [name, weight]) => @add_role(name, weight)
     (:drawer, [value, "x" | "X", count]) => @add_stack(value, count)

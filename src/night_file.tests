@@ -51,6 +51,7 @@ test "nobody works two shifts at once" {
 
 test "nothing is given twice" {
   expect complaint("date 2027-01-09") == "3: the date is given twice"
+  expect complaint("max-over 1\nmax-over 2") == "4: max-over is given twice"
   expect complaint("role Server 2") == "3: the role Server is given twice"
   expect complaint("day-starts 04:00\nday-starts 04:00") == "4: the start of the day is given twice"
   expect complaint("tips bar 11:00-15:00 5\ntips Bar 17:00-19:00 5")

@@ -3,13 +3,19 @@ import time
 import ./cash { Till }
 import ./money { Money }
 import ./night { Night }
-import ./packing
+import ./search
 import ./shares { Split }
 
 pub data Payee { person: Text, earned: Money }
 
 // The till has an envelope for each payee, in the same order.
-pub data Payout { date: time.Date, splits: List<Split>, payees: List<Payee>, till: Till }
+pub data Payout {
+  date: time.Date,
+  splits: List<Split>,
+  payees: List<Payee>,
+  till: Till,
+  is_best: Bool,
+}
 
 pub fn Payout.paid(self, at: Int) -> Money { cash.total(@till.envelopes[at]) }
 
@@ -21,13 +27,13 @@ pub fn settle(night: Night) -> Payout {
     earned: splits.sum(split => split.shares[at].amount),
   })
 
-  dealt = packing.deal(
+  found = search.fill(
     night.drawer.map(stack => stack.value.units),
     night.drawer.map(stack => Int(stack.count)),
-    payees.map(payee => payee.earned.units),
+    payees.map(payee => search.target(payee.earned.units, night.max_over.units)),
   )
 
   var till = Till(night.drawer)
-  for counts in dealt.envelopes { till.fill_envelope(counts) }
-  Payout { date: night.date, splits, payees, till }
+  for counts in found.packing.envelopes { till.fill_envelope(counts) }
+  Payout { date: night.date, splits, payees, till, is_best: found.is_best }
 }

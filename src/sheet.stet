@@ -77,7 +77,15 @@ fn envelope_section(payout: Payout) -> Text {
   rows.insert(0, ["Name", "Earned", "Paid", "Carried", "Contents"])
   everyone = Payee { person: "Total", earned: payout.payees.sum(payee => payee.earned) }
   rows.push(envelope_row(everyone, all_paid))
-  section("Envelopes", rows, [:left, :right, :right, :right])
+  section("Envelopes", rows, [:left, :right, :right, :right]) + "  {verdict(payout)}\n"
+}
+
+fn verdict(payout: Payout) -> Str {
+  if payout.is_best {
+    "No way of filling the envelopes comes closer."
+  } else {
+    "This is the closest that the search found. It didn't try every way."
+  }
 }
 
 fn envelope_row(payee: Payee, paid: Money) -> List<Text> {
