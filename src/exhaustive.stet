@@ -42,7 +42,7 @@ pub fn search(
   limit: Cost,
   edit steps: Int,
 ) -> Outcome {
-  steps -= values.size * (values.size + targets.size)
+  steps -= 1 + values.size * (values.size + targets.size)
   if steps <= 0 or values.size * targets.size > max_depth {
     return Outcome { best: none, is_complete: false }
   }

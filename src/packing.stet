@@ -15,6 +15,8 @@ pub fn worth(values: [Int], counts: [Int]) -> Int {
 
 pub fn Packing.paid(self, person: Int) -> Int { worth(@values, @envelopes[person]) }
 
+pub fn Packing.amounts(self) -> List<Int> { @envelopes.map(envelope => worth(@values, envelope)) }
+
 // Deals out the pieces from the largest down, each to whoever is furthest from their amount, and
 // never takes anyone over it. That spreads the large notes and the small change evenly, but it can
 // miss a better answer: from a 50 and three 20s, it makes 60 as just the 50.
