@@ -31,7 +31,7 @@ fn work_out(name: Str, text: Str) -> Text {
     fail Failure.refused("{place}: {e.message}")
   }
 
-  settled = payout.settle(night) catch shares.NobodyToShare(e) {
+  settled = payout.settle(night, Map()) catch shares.NobodyToShare(e) {
     fail Failure.refused(
       "{name}: {e.period} has tips, and nobody with a weight above 0 worked then"
     )

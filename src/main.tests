@@ -29,10 +29,10 @@ const friday_sheet = """
     Total                    540.00  30.00
 
   Envelopes
-    Name   Earned   Paid    Carried  Contents
-    Ana     30.40  30.50  0.10 over  20x1 + 10x1 + 0.25x2
-    Ben     10.00  10.00       even  10x1
-    Total   40.40  40.50  0.10 over
+    Name   Earned  Brought    Due   Paid    Carried  Value x count
+    Ana     30.40     0.00  30.40  30.50  0.10 over  20x1 + 10x1 + 0.25x2
+    Ben     10.00     0.00  10.00  10.00       even  10x1
+    Total   40.40     0.00  40.40  40.50  0.10 over
     No way of filling the envelopes comes closer.
 
   Drawer

@@ -66,18 +66,23 @@ fn contents_text(envelope: [Stack]) -> Text {
 }
 
 fn envelope_section(payout: Payout) -> Text {
-  var rows = List<List<Text>>(), all_paid: Money = 0
-  for at, payee in payout.payees {
-    paid = payout.paid(at)
-    all_paid += paid
-    rows.push(envelope_row(payee, paid) + [contents_text(payout.till.envelopes[at])])
-  }
+  payees = payout.payees
+  var rows = List.filled_by(
+    payees.size,
+    at => payee_row(payees[at]) + [contents_text(payout.till.envelopes[at])],
+  )
 
   rows.sort_by(row => unicode.name_key(row[0]))
-  rows.insert(0, ["Name", "Earned", "Paid", "Carried", "Contents"])
-  everyone = Payee { person: "Total", earned: payout.payees.sum(payee => payee.earned) }
-  rows.push(envelope_row(everyone, all_paid))
-  section("Envelopes", rows, [:left, :right, :right, :right]) + "  {verdict(payout)}\n"
+  rows.insert(0, ["Name", "Earned", "Brought", "Due", "Paid", "Carried", "Value x count"])
+  rows.push(payee_row(Payee {
+    person: "Total",
+    brought_forward: payees.sum(payee => payee.brought_forward),
+    earned: payees.sum(payee => payee.earned),
+    paid: payees.sum(payee => payee.paid),
+  }))
+
+  alignments: List<unicode.Align> = [:left, :right, :right, :right, :right, :right]
+  section("Envelopes", rows, alignments) + "  {verdict(payout)}\n"
 }
 
 fn verdict(payout: Payout) -> Str {
@@ -88,8 +93,15 @@ fn verdict(payout: Payout) -> Str {
   }
 }
 
-fn envelope_row(payee: Payee, paid: Money) -> List<Text> {
-  [payee.person, "{payee.earned}", "{paid}", balance_text(payee.earned - paid)]
+fn payee_row(payee: Payee) -> List<Text> {
+  [
+    payee.person,
+    "{payee.earned}",
+    "{payee.brought_forward}",
+    "{payee.due()}",
+    "{payee.paid}",
+    balance_text(payee.carried()),
+  ]
 }
 
 fn drawer_section(till: Till) -> Text {

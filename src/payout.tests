@@ -1,0 +1,31 @@
+import ./night_file
+
+// Ana and Ben each earn 10.00, and the drawer has plenty of ones.
+fn payees(balances: [(Text, Money)]) -> List<Text> {
+  night = night_file.parse("""
+    date 2027-01-08
+    role server 1
+    tips dinner 17:00-23:00 20
+    shift Ana server 17:00-23:00
+    shift Ben server 17:00-23:00
+    drawer 1 x 99
+    """)
+
+  settle(night, Map.of_pairs(balances)).payees
+    .map(payee => "{payee.person} {payee.earned} {payee.paid} {payee.carried()}")
+    .sorted()
+}
+
+test "a balance adjusts the envelope" {
+  expect payees([("Ana", 0.75), ("Ben", -2.25)])
+    == ["Ana 10.00 11.00 -0.25", "Ben 10.00 8.00 -0.25"]
+}
+
+test "someone who was overpaid by more than they earn gets nothing, and isn't asked for cash" {
+  expect payees([("Ana", -12)]) == ["Ana 10.00 0.00 -2.00", "Ben 10.00 10.00 0.00"]
+}
+
+test "someone who is off is paid what they're owed, and earns nothing" {
+  expect payees([("Cy", 3.10), ("Di", -1), ("Ed", 0)])
+    == ["Ana 10.00 10.00 0.00", "Ben 10.00 10.00 0.00", "Cy 0.00 3.00 0.10"]
+}
