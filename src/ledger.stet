@@ -1,0 +1,70 @@
+// The record of the nights that have been closed. Balances aren't stored. They're added up from
+// the nights, so the two can't disagree.
+import json { Json }
+import time
+import ./money { Amount, Money }
+
+pub data Entry { person: Text, earned: Amount, paid: Amount }
+
+// The sheet is kept line by line as it was printed, since that's what the staff agreed to.
+pub data ClosedNight { date: time.Date, entries: List<Entry>, sheet: List<Text> }
+
+pub type Ledger { pub readonly nights: List<ClosedNight> }
+  // The nights are in order, so none is recorded twice.
+  claim every at in 1..@nights.size { @nights[at - 1].date < @nights[at].date }
+
+pub Ledger is Json { is_saved = true }
+
+// A night has to be later than the last one that was closed.
+pub data NotLater { last: time.Date }
+
+pub fn Ledger.new() -> Ledger { Ledger { nights: [] } }
+
+pub fn Ledger.last_date(self) -> time.Date? { @nights.last()?.date }
+
+pub fn Ledger.check_is_next(self, date: time.Date) {
+  if @last_date() is some(last) and date <= last { fail NotLater { last } }
+}
+
+pub fn Ledger.record(edit self, take night: ClosedNight) {
+  claim fails == ((old @nights).last() is some(last) and (old night).date <= last.date)
+  claim @nights == if succeeds { old @nights + [old night] } else { old @nights }
+
+  @check_is_next(night.date)
+  @nights.push(night)
+}
+
+spec fn unpaid_cents(entries: [Entry], person: Text) -> Int {
+  entries.sum(entry => if entry.person == person {
+    entry.earned.units - entry.paid.units
+  } else {
+    0
+  })
+}
+
+// All that the person has ever earned, less all that they've been handed.
+pub spec fn owed_cents(nights: [ClosedNight], person: Text) -> Int {
+  nights.sum(night => unpaid_cents(night.entries, person))
+}
+
+// Returns a balance for everyone in the ledger, even if it's 0.
+pub fn Ledger.balances(self) -> Map<Text, Money> {
+  claim every person: Text {
+    (result.get(person) else 0).units == owed_cents(@nights, person)
+  }
+
+  var balances = Map<Text, Money>()
+  for night in @nights { add_entries(edit balances, night.entries) }
+  balances
+}
+
+fn add_entries(edit balances: Map<Text, Money>, entries: [Entry]) {
+  claim every person: Text {
+    (balances.get(person) else 0).units
+      == ((old balances).get(person) else 0).units + unpaid_cents(entries, person)
+  }
+
+  for entry in entries {
+    balances.get_or_insert(entry.person, 0) += entry.earned - entry.paid
+  }
+}

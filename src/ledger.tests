@@ -1,0 +1,26 @@
+fn january(day: Int) -> time.Date { time.Date.of(2027, 1, day) else panic("that's a date") }
+
+fn night(day: Int, entries: [Entry] = []) -> ClosedNight {
+  ClosedNight { date: january(day), entries, sheet: [] }
+}
+
+test "balances add up over the nights, including those that someone was off" {
+  var ledger = Ledger()
+  ledger.record(night(8, [Entry { person: "Ana", earned: 10.40, paid: 10 }]))
+  ledger.record(night(9, [Entry { person: "Ben", earned: 4.75, paid: 5 }]))
+  ledger.record(night(11, [Entry { person: "Ana", earned: 7.30, paid: 8 }]))
+  expect ledger.balances().map((person, owed) => "{person} {owed}") == ["Ana -0.30", "Ben -0.25"]
+}
+
+test "a night can't be recorded twice, or before a later one" {
+  var ledger = Ledger()
+  ledger.record(night(8))
+  expect ledger.record(night(each(7, 8))) fails NotLater { last: january(8) }
+  expect ledger.nights.size == 1
+}
+
+test "a saved ledger with a night repeated isn't read" {
+  one = `{"date":"2027-01-08","entries":[],"sheet":[]}`
+  expect json.decode_saved<Ledger>("\{\"nights\":[{one}]}").nights == [night(8)]
+  expect json.decode_saved<Ledger>("\{\"nights\":[{one},{one}]}") fails json.Error { .. }
+}
