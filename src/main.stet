@@ -1,50 +1,91 @@
 // The tippool command. This is the only module that reads or writes anything.
 import cli
 import io
+import json
 import system
+import ./closing
+import ./ledger { Ledger }
 import ./night_file
-import ./payout
 import ./shares
 import ./sheet
 
 const example: [u8] = embed "example.txt"
 
 // Shares a restaurant's tips, and fills envelopes from the cash in the drawer.
-data Options { command: Command }
-
-type Command =
-  | example                // print a night file to start from
-  | plan(night: cli.File)  // print a night's sheet, and record nothing
-
-Options is cli.Cli { command as "COMMAND" }
-
-// The ways that a run can fail. Each holds the message for the user.
-type Failure = refused(Text) | file_failed(Text)
-
-fn read_night(file: cli.File) -> Text {
-  io.read_text(file.path()) catch e { fail Failure.file_failed("{e}") }
+data Options {
+  ledger: cli.File?,  // where closed nights are kept (default: tips-ledger.json)
+  command: Command,
 }
 
-fn work_out(name: Str, text: Str) -> Text {
-  night = night_file.parse(text) catch e {
-    place = if e.line_number is some(number) { "{name}:{number}" } else { "{name}" }
-    fail Failure.refused("{place}: {e.message}")
-  }
+type Command =
+  | example                 // print a night file to start from
+  | plan(night: cli.File)   // print a night's sheet, and record nothing
+  | close(night: cli.File)  // print a night's sheet, and record it in the ledger
 
-  settled = payout.settle(night, Map()) catch shares.NobodyToShare(e) {
-    fail Failure.refused(
-      "{name}: {e.period} has tips, and nobody with a weight above 0 worked then"
-    )
-  }
+Options is cli.Cli { ledger as "--ledger FILE", command as "COMMAND" }
 
-  sheet.render(night, settled)
+// Each holds the message for the user.
+type Failure = refused(Text) | damaged(Text)
+
+fn decode_ledger(path: Path, saved: [u8]?) -> Ledger {
+  json.decode_saved<Ledger>(saved else return Ledger()) catch e {
+    fail Failure.damaged("{path} isn't a ledger that can be read: {e}")
+  }
+}
+
+fn read_ledger(path: Path) -> Ledger {
+  saved = io.read(path) catch io.Error { reason: :missing, .. } { return Ledger() }
+  decode_ledger(path, saved)
+}
+
+// Other runs wait their turn, and if anything fails the file stays as it was.
+fn change_ledger(path: Path, change: pure fn(edit Ledger) fails Failure) -> Ledger {
+  var book = Ledger()
+  io.update(path, saved => {
+    book = decode_ledger(path, saved)
+    change(edit book)
+    (json.pretty(json.encode(book)) + "\n").into_bytes()
+  })
+
+  book
+}
+
+fn close_night(edit book: Ledger, name: Str, text: Str) {
+  closing.close(edit book, text) catch e {
+    fail Failure.refused(match e {
+      night_file.Invalid(invalid) => if invalid.line_number is some(number) {
+        "{name}:{number}: {invalid.message}"
+      } else {
+        "{name}: {invalid.message}"
+      }
+      shares.NobodyToShare(nobody) =>
+        "{name}: {nobody.period} has tips, and nobody with a weight above 0 worked then"
+      ledger.NotLater(closed) =>
+        "{name}: {closed.last} is already closed, and a new night has to be later than that"
+    })
+  }
+}
+
+fn last_sheet(book: Ledger) -> Text {
+  sheet.reprint((book.nights.last() else panic("a night was just closed")).sheet)
 }
 
 // Returns what to print.
 fn run(options: Options) -> Text {
+  path: Path = if options.ledger is some(file) { file.path() } else { "tips-ledger.json" }
   match options.command {
     :example => example.utf8_lossy()
-    :plan(file) => work_out(file.text(), read_night(file))
+    :plan(file) => {
+      text = io.read_text(file.path())
+      var book = read_ledger(path)
+      close_night(edit book, file.text(), text)
+      last_sheet(book) + "\nThis is only a plan. Nothing has been recorded.\n"
+    }
+    :close(file) => {
+      text = io.read_text(file.path())
+      name = file.text()
+      last_sheet(change_ledger(path, (edit book) => close_night(edit book, name, text)))
+    }
   }
 }
 
@@ -54,13 +95,17 @@ fn report(exit_code: u8, message: Str) -> u8 {
 
 fn main() -> u8 {
   options = cli.read<Options>("tippool") catch e { return cli.report(e) }
-  output = run(options) catch failure {
-    return match failure {
-      :refused(message) => report(1, message)
-      :file_failed(message) => report(2, message)
+  output = run(options) catch e {
+    return match e {
+      Failure(:refused(message)) => report(1, message)
+      Failure(:damaged(message)) => report(2, message)
+      io.Error(reason) => report(2, "{reason}")
     }
   }
 
-  io.write_stdout(output) catch e { return report(3, "the output was lost: {e}") }
+  io.write_stdout(output) catch e {
+    return report(3, "the command was carried out, but its output was lost: {e}")
+  }
+
   0
 }

@@ -1,5 +1,7 @@
 // These tests run the real main on a simulated machine.
-import server/scenarios { CommandResult, run_command, write_file }
+import server/scenarios {
+  CommandResult, check_all_or_nothing, check_concurrent, read_file, run_command, write_file,
+}
 
 const friday = """
   date 2027-01-08
@@ -16,6 +18,7 @@ const friday = """
 
 const friday_sheet = """
   Tips for 2027-01-08
+  This is the first night in the ledger.
 
   lunch, 11:00-15:00: 10.40 in tips
     Name   Minutes x weight  Points  Share
@@ -44,17 +47,30 @@ const friday_sheet = """
 
   """
 
+const saturday = """
+  date 2027-01-09
+  role server 1
+  tips dinner 17:00-23:00 20.35
+  shift ANA server 17:00-23:00
+  drawer 20 x 2
+  drawer 0.25 x 3
+  """
+
 fn with_tool(scene: fn()) {
-  scenarios.run(main, autostart: false, files: [("friday", friday)], scene)
+  scenarios.run(main, autostart: false, files: [("friday", friday), ("saturday", saturday)], scene)
 }
 
 fn failure(exit_code: u8, message: Str) -> CommandResult {
   CommandResult { exit_code, stderr: "tippool: {message}\n" }
 }
 
-test "plan prints the sheet" with scenarios {
+test "plan prints the sheet, and records nothing" with scenarios {
   with_tool(() => {
-    expect run_command("plan friday") == CommandResult { stdout: friday_sheet }
+    expect run_command("plan friday") == CommandResult {
+      stdout: friday_sheet + "\nThis is only a plan. Nothing has been recorded.\n",
+    }
+
+    expect read_file("tips-ledger.json") is none
   })
 }
 
@@ -83,4 +99,64 @@ test "max-over 0 never overpays" with scenarios {
     write_file("night", friday + "\nmax-over 0")
     expect run_command("plan night").stdout.contains("30.25  0.15 short")
   })
+}
+
+test "what's over on one night comes off the next, however the name is typed" with scenarios {
+  with_tool(() => {
+    expect run_command("close friday") == CommandResult { stdout: friday_sheet }
+    printed = run_command("close saturday").stdout
+    expect printed.contains("Balances are brought forward from 2027-01-08.")
+    expect printed.contains("Ana     20.35    -0.10  20.25  20.25     even  20x1 + 0.25x1")
+  })
+}
+
+test "a night that's closed, or earlier than one that is, is refused" with scenarios {
+  with_tool(() => {
+    expect run_command("close saturday").exit_code == 0
+    saved = read_file("tips-ledger.json")
+    name = each("friday", "saturday")
+    expect run_command("{each("plan", "close")} {name}") == failure(
+      1,
+      "{name}: 2027-01-09 is already closed, and a new night has to be later than that",
+    )
+    expect read_file("tips-ledger.json") == saved
+  })
+}
+
+test "each ledger has its own nights" with scenarios {
+  with_tool(() => {
+    expect run_command("close saturday").exit_code == 0
+    expect run_command("close friday --ledger bar.json") == CommandResult { stdout: friday_sheet }
+  })
+}
+
+test "a damaged ledger is never overwritten" with scenarios {
+  with_tool(() => {
+    damaged = each("", "\{}", `{"nights":[`, friday)
+    write_file("tips-ledger.json", damaged)
+    result = run_command("close friday")
+    expect result.exit_code == 2 and result.stdout == ""
+    expect result.stderr.contains("isn't a ledger that can be read")
+    expect read_file("tips-ledger.json") == damaged
+  })
+}
+
+test "whatever fails, a night is recorded whole or not at all" with scenarios {
+  with_tool(() => {
+    if each(true, false) { _ = run_command("close friday") }
+    check_all_or_nothing("close saturday")
+  })
+}
+
+table Concurrent | arguments: Str {
+  close_friday   | "close friday"
+  close_saturday | "close saturday"
+  plan_saturday  | "plan saturday"
+}
+
+test "two commands at once act as if one ran after the other" (
+  first: Concurrent,
+  second: Concurrent,
+) with scenarios {
+  with_tool(() => check_concurrent(first.arguments, second.arguments))
 }

@@ -33,15 +33,18 @@ type Draft {
   roles: Map<Text, Role> = Map(),
   periods: Map<Text, Period> = Map(),
   total_tips: Amount = 0,
-  spellings: Map<Text, Text> = Map(),
+  spellings: Map<Text, Text>,
   shifts: List<Shift> = [],
   drawer: List<Stack> = [],
   total_cash: Amount = 0,
 }
 
-pub fn parse(text: Str) -> Night {
+// A name that differs from one of `known_people` only in case is given that spelling.
+pub fn parse(text: Str, known_people: [Text] = []) -> Night {
   lines = split_lines(text)
-  var draft = Draft {}
+  var draft = Draft {
+    spellings: Map.of(known_people, person => (unicode.name_key(person), person)),
+  }
 
   // Settings are read first, since the other lines refer to them.
   for line in lines.sorted_by(line => not line.keyword.is_setting) {

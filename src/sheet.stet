@@ -1,4 +1,6 @@
 // The sheet that the staff see. It has every number that they need to check it with a calculator.
+import printf
+import time
 import unicode
 import ./cash { Stack, Till }
 import ./fields { clock_text }
@@ -7,8 +9,15 @@ import ./night { Night, Period, Shift }
 import ./payout { Payee, Payout }
 import ./shares { Split }
 
-pub fn render(night: Night, payout: Payout) -> Text {
-  var sections: List<Text> = ["Tips for {payout.date}\n"]
+pub fn render(night: Night, payout: Payout, previous: time.Date?) -> Text {
+  // This shows at a glance if the wrong ledger is in use, or a night was never closed.
+  origin = if previous is some(date) {
+    "Balances are brought forward from {date}."
+  } else {
+    "This is the first night in the ledger."
+  }
+
+  var sections: List<Text> = ["Tips for {payout.date}\n{origin}\n"]
   for split in payout.splits.sorted_by(split => split.period.span.start) {
     sections.push(period_section(split, night.shifts))
   }
@@ -16,6 +25,11 @@ pub fn render(night: Night, payout: Payout) -> Text {
   sections.push(envelope_section(payout))
   sections.push(drawer_section(payout.till))
   sections.join("\n")
+}
+
+// The lines may come from a ledger that someone has edited.
+pub fn reprint(lines: [Text]) -> Text {
+  lines.map(line => printf.replace_control_chars(line) + "\n").join("")
 }
 
 fn section(title: Str, rows: [List<Text>], alignments: [unicode.Align]) -> Text {

@@ -1,0 +1,26 @@
+// Closes a night: from the text of its file to a new page in the ledger.
+import ./ledger { ClosedNight, Entry, Ledger }
+import ./money { Amount }
+import ./night_file
+import ./payout { Payee }
+import ./sheet
+
+pub fn close(edit book: Ledger, night_text: Str) {
+  balances = book.balances()
+  night = night_file.parse(night_text, balances.keys())
+  book.check_is_next(night.date)
+  settled = payout.settle(night, balances)
+  book.record(ClosedNight {
+    date: night.date,
+    entries: settled.payees.map(payee => entry_for(payee)),
+    sheet: sheet.render(night, settled, book.last_date()).lines().map(line => Text(line)),
+  })
+}
+
+fn entry_for(payee: Payee) -> Entry {
+  Entry {
+    person: payee.person,
+    earned: Amount.of(payee.earned) else panic("nobody earns more than the night's tips"),
+    paid: Amount.of(payee.paid) else panic("nobody is paid more than the drawer holds"),
+  }
+}
