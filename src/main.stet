@@ -3,6 +3,7 @@ import cli
 import io
 import json
 import system
+import time
 import ./closing
 import ./ledger { Ledger }
 import ./night_file
@@ -21,6 +22,8 @@ type Command =
   | example                 // print a night file to start from
   | plan(night: cli.File)   // print a night's sheet, and record nothing
   | close(night: cli.File)  // print a night's sheet, and record it in the ledger
+  | show(date: time.Date?)  // print a closed night's sheet again (default: the last)
+  | balances                // list who is over or short
 
 Options is cli.Cli { ledger as "--ledger FILE", command as "COMMAND" }
 
@@ -70,6 +73,22 @@ fn last_sheet(book: Ledger) -> Text {
   sheet.reprint((book.nights.last() else panic("a night was just closed")).sheet)
 }
 
+fn nothing_closed(path: Path) -> Failure { :refused("no night has been closed in {path}") }
+
+fn show(path: Path, wanted: time.Date?) -> Text {
+  book = read_ledger(path)
+  date = wanted else book.last_date() else fail nothing_closed(path)
+  night = book.nights.first_where(night => night.date == date)
+    else fail Failure.refused("{date} isn't in {path}")
+  sheet.reprint(night.sheet)
+}
+
+fn list_balances(path: Path) -> Text {
+  book = read_ledger(path)
+  date = book.last_date() else fail nothing_closed(path)
+  sheet.render_balances(date, book.balances())
+}
+
 // Returns what to print.
 fn run(options: Options) -> Text {
   path: Path = if options.ledger is some(file) { file.path() } else { "tips-ledger.json" }
@@ -86,6 +105,8 @@ fn run(options: Options) -> Text {
       name = file.text()
       last_sheet(change_ledger(path, (edit book) => close_night(edit book, name, text)))
     }
+    :show(date) => show(path, date)
+    :balances => list_balances(path)
   }
 }
 

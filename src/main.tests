@@ -110,6 +110,23 @@ test "what's over on one night comes off the next, however the name is typed" wi
   })
 }
 
+test "show prints a sheet as it was, and balances lists those who aren't even" with scenarios {
+  with_tool(() => {
+    expect run_command(each("show", "balances"))
+      == failure(1, "no night has been closed in tips-ledger.json")
+    expect run_command("close friday").exit_code == 0
+    expect run_command("balances") == CommandResult {
+      stdout: "Balances after 2027-01-08\n  Ana    0.10 over\n  Total  0.10 over\n",
+    }
+
+    closed = run_command("close saturday")
+    expect run_command("show") == closed
+    expect run_command("show 2027-01-08") == CommandResult { stdout: friday_sheet }
+    expect run_command("show 2027-01-07") == failure(1, "2027-01-07 isn't in tips-ledger.json")
+    expect run_command("balances").stdout == "Balances after 2027-01-09\n  Total  even\n"
+  })
+}
+
 test "a night that's closed, or earlier than one that is, is refused" with scenarios {
   with_tool(() => {
     expect run_command("close saturday").exit_code == 0

@@ -27,6 +27,17 @@ pub fn render(night: Night, payout: Payout, previous: time.Date?) -> Text {
   sections.join("\n")
 }
 
+pub fn render_balances(date: time.Date, balances: Map<Text, Money>) -> Text {
+  var rows = List<List<Text>>()
+  for person, balance in balances {
+    if balance != 0 { rows.push([person, balance_text(balance)]) }
+  }
+
+  rows.sort_by(row => unicode.name_key(row[0]))
+  rows.push(["Total", balance_text(balances.values().sum(balance => balance))])
+  section("Balances after {date}", rows, [:left, :right])
+}
+
 // The lines may come from a ledger that someone has edited.
 pub fn reprint(lines: [Text]) -> Text {
   lines.map(line => printf.replace_control_chars(line) + "\n").join("")
