@@ -34,6 +34,17 @@ pub fn Ledger.record(edit self, take night: ClosedNight) {
   @nights.push(night)
 }
 
+// Removes the last night, and returns false if that isn't the one named. Later nights were paid
+// from an earlier one's balances, so only the last can go.
+pub fn Ledger.undo(edit self, date: time.Date) -> Bool {
+  claim result == ((old @nights).last() is some(last) and last.date == date)
+  claim @nights == if result { (old @nights)[..(old @nights).size - 1] } else { old @nights }
+
+  if @last_date() != date { return false }
+  _ = @nights.pop()
+  true
+}
+
 spec fn unpaid_cents(entries: [Entry], person: Text) -> Int {
   entries.sum(entry => if entry.person == person {
     entry.earned.units - entry.paid.units

@@ -24,6 +24,7 @@ type Command =
   | close(night: cli.File)  // print a night's sheet, and record it in the ledger
   | show(date: time.Date?)  // print a closed night's sheet again (default: the last)
   | balances                // list who is over or short
+  | undo(date: time.Date)   // remove the last night, before its envelopes are handed out
 
 Options is cli.Cli { ledger as "--ledger FILE", command as "COMMAND" }
 
@@ -89,6 +90,18 @@ fn list_balances(path: Path) -> Text {
   sheet.render_balances(date, book.balances())
 }
 
+// The date has to be given, so that running the command twice doesn't remove two nights.
+fn undo(path: Path, date: time.Date) -> Text {
+  _ = change_ledger(path, (edit book) => {
+    last = book.last_date() else fail nothing_closed(path)
+    if not book.undo(date) {
+      fail Failure.refused("only the last night, {last}, can be undone")
+    }
+  })
+
+  "Removed {date}. Put the cash from its envelopes back in the drawer.\n"
+}
+
 // Returns what to print.
 fn run(options: Options) -> Text {
   path: Path = if options.ledger is some(file) { file.path() } else { "tips-ledger.json" }
@@ -107,6 +120,7 @@ fn run(options: Options) -> Text {
     }
     :show(date) => show(path, date)
     :balances => list_balances(path)
+    :undo(date) => undo(path, date)
   }
 }
 

@@ -140,6 +140,23 @@ test "a night that's closed, or earlier than one that is, is refused" with scena
   })
 }
 
+test "undo takes back the last night and no other, and it can be closed again" with scenarios {
+  with_tool(() => {
+    expect run_command("undo 2027-01-08")
+      == failure(1, "no night has been closed in tips-ledger.json")
+    expect run_command("close friday").exit_code == 0
+    after_friday = read_file("tips-ledger.json")
+    closed = run_command("close saturday")
+    expect run_command("undo 2027-01-08")
+      == failure(1, "only the last night, 2027-01-09, can be undone")
+    expect run_command("undo 2027-01-09").exit_code == 0
+    expect run_command("undo 2027-01-09")
+      == failure(1, "only the last night, 2027-01-08, can be undone")
+    expect read_file("tips-ledger.json") == after_friday
+    expect run_command("close saturday") == closed
+  })
+}
+
 test "each ledger has its own nights" with scenarios {
   with_tool(() => {
     expect run_command("close saturday").exit_code == 0
@@ -165,15 +182,26 @@ test "whatever fails, a night is recorded whole or not at all" with scenarios {
   })
 }
 
+test "whatever fails, a night is undone whole or not at all" with scenarios {
+  with_tool(() => {
+    _ = run_command("close friday")
+    check_all_or_nothing("undo 2027-01-08")
+  })
+}
+
 table Concurrent | arguments: Str {
   close_friday   | "close friday"
   close_saturday | "close saturday"
   plan_saturday  | "plan saturday"
+  undo_friday    | "undo 2027-01-08"
 }
 
 test "two commands at once act as if one ran after the other" (
   first: Concurrent,
   second: Concurrent,
 ) with scenarios {
-  with_tool(() => check_concurrent(first.arguments, second.arguments))
+  with_tool(() => {
+    if each(true, false) { _ = run_command("close friday") }
+    check_concurrent(first.arguments, second.arguments)
+  })
 }
