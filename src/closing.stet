@@ -6,6 +6,13 @@ import ./payout { Payee }
 import ./sheet
 
 pub fn close(edit book: Ledger, night_text: Str) {
+  // Closing adds one night, and never changes an earlier one.
+  claim if fails { book.nights == (old book).nights }
+  claim if succeeds {
+    book.nights.size == (old book).nights.size + 1
+      and book.nights[..book.nights.size - 1] == (old book).nights
+  }
+
   balances = book.balances()
   night = night_file.parse(night_text, balances.keys())
   book.check_is_next(night.date)

@@ -38,6 +38,8 @@ pub fn Span.shared_minutes(self, other: Span) -> Minute {
 // Returns everyone who worked, once each, in the order that breaks ties. That's by name, starting
 // one person further on each day, so that the odd cent doesn't always go to the same one.
 pub fn Night.crew(self) -> List<Text> {
+  claim every shift in @shifts { result.has(shift.person) }
+
   var names = @shifts.map(shift => shift.person).sorted()
   names.dedup()
   if names.is_empty() { return names }

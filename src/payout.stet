@@ -1,10 +1,10 @@
 // Works out a whole night's payout.
 import time
-import ./cash { Till }
+import ./cash { Till, cents_in }
 import ./money { Money }
 import ./night { Night }
 import ./search
-import ./shares { Split }
+import ./shares { Split, tips_while_working }
 
 // A balance is positive if the person is short, and negative if they've been overpaid.
 pub data Payee { person: Text, brought_forward: Money, earned: Money, paid: Money }
@@ -22,12 +22,48 @@ pub data Payout {
 }
 
 pub fn settle(night: Night, balances: Map<Text, Money>) -> Payout {
+  // Cash paid plus cash retained equals the cash that was counted.
+  claim if succeeds {
+    result.till.opening == night.drawer
+      and result.payees.map(payee => payee.paid.units)
+        == result.till.envelopes.map(envelope => cents_in(envelope))
+      and result.payees.sum(payee => payee.paid.units) + cents_in(result.till.retained)
+        == cents_in(night.drawer)
+  }
+
+  // What the staff earn adds up to the night's tips.
+  claim if succeeds {
+    result.payees.sum(payee => payee.earned.units) == night.periods.sum(period => period.tips.units)
+  }
+
+  // Nobody earns more than the tips of the periods that they worked in.
+  claim if succeeds {
+    every payee in result.payees {
+      0 <= payee.earned.units <= tips_while_working(payee.person, night.periods, night.shifts)
+    }
+  }
+
+  // Everyone who worked or is owed money has an envelope, and starts from their own balance.
+  claim if succeeds {
+    every shift in night.shifts { result.payees.any(payee => payee.person == shift.person) }
+  }
+
+  claim if succeeds {
+    every person, balance in balances {
+      balance <= 0 or result.payees.any(payee => payee.person == person)
+    }
+  }
+
+  claim if succeeds {
+    every payee in result.payees { payee.brought_forward == (balances.get(payee.person) else 0) }
+  }
+
   people = people_to_pay(night, balances)
-  splits = night.periods.map(period => shares.split(period, night.shifts, people))
+  earnings = shares.split_all(night.periods, night.shifts, people)
   unpaid = List.filled_by(people.size, at => Payee {
     person: people[at],
     brought_forward: balances.get(people[at]) else 0,
-    earned: splits.sum(split => split.shares[at].amount),
+    earned: earnings.totals[at],
     paid: 0,
   })
 
@@ -41,11 +77,14 @@ pub fn settle(night: Night, balances: Map<Text, Money>) -> Payout {
   for at in 0..people.size { till.fill_envelope(found.packing.envelopes[at]) }
   payees =
     List.filled_by(people.size, at => Payee { ..unpaid[at], paid: cash.total(till.envelopes[at]) })
-  Payout { date: night.date, splits, payees, till, is_best: found.is_best }
+  Payout { date: night.date, splits: earnings.splits, payees, till, is_best: found.is_best }
 }
 
 // Those who worked, and then anyone else who is owed money.
 fn people_to_pay(night: Night, balances: Map<Text, Money>) -> List<Text> {
+  claim every shift in night.shifts { result.has(shift.person) }
+  claim every person, balance in balances { balance <= 0 or result.has(person) }
+
   var people = night.crew()
   for person, balance in balances {
     if balance > 0 { _ = people.push_unique(person) }

@@ -21,12 +21,19 @@ pub spec fn worked_in(person: Text, period: Period, shifts: [Shift]) -> Bool {
   }
 }
 
-pub fn shift_points(shift: Shift, period: Period) -> Points {
+spec fn exact_points(person: Text, period: Period, shifts: [Shift]) -> Int {
+  shifts.sum(shift => {
+    minutes = min(shift.span.end, period.span.end) - max(shift.span.start, period.span.start)
+    if shift.person == person and minutes > 0 { shift.weight.units * minutes } else { 0 }
+  })
+}
+
+fn shift_points(shift: Shift, period: Period) -> Points {
   Points.units(shift.weight.units * shift.span.shared_minutes(period.span))
 }
 
 fn person_points(person: Text, period: Period, shifts: [Shift]) -> Points {
-  claim result >= 0
+  claim result >= 0 and result.units == exact_points(person, period, shifts)
   claim result == 0 or worked_in(person, period, shifts)
 
   var points: Points = 0
@@ -43,6 +50,14 @@ pub fn split(period: Period, shifts: [Shift], crew: [Text]) -> Split {
   claim if succeeds { result.period == period and result.shares.size == crew.size }
   claim if succeeds {
     every at, share in result.shares { share.person == crew[at] }
+  }
+
+  // It's refused only if there are tips and nobody has any points.
+  claim fails == (period.tips > 0 and crew.all(person => exact_points(person, period, shifts) == 0))
+  claim if succeeds {
+    every share in result.shares {
+      share.points.units == exact_points(share.person, period, shifts)
+    }
   }
 
   // Every cent goes to someone.
@@ -83,4 +98,52 @@ pub fn split(period: Period, shifts: [Shift], crew: [Text]) -> Split {
   })
 
   Split { period, shares }
+}
+
+// The split of each period, and what each of the crew earned from all of them.
+pub data Earnings { splits: List<Split>, totals: List<Money> }
+
+pub spec fn tips_while_working(person: Text, periods: [Period], shifts: [Shift]) -> Int {
+  periods.sum(period => if worked_in(person, period, shifts) { period.tips.units } else { 0 })
+}
+
+pub fn split_all(periods: [Period], shifts: [Shift], crew: [Text]) -> Earnings {
+  claim if succeeds { result.totals.size == crew.size }
+  claim if succeeds {
+    result.totals.sum(total => total.units) == periods.sum(period => period.tips.units)
+  }
+
+  claim if succeeds {
+    every at, total in result.totals {
+      0 <= total.units <= tips_while_working(crew[at], periods, shifts)
+    }
+  }
+
+  var splits = List<Split>(), totals = List.filled(crew.size, Money(0))
+  for done, period in periods {
+    invariant totals.size == crew.size
+    invariant totals.sum(total => total.units) == periods[..done].sum(each => each.tips.units)
+    invariant every at, total in totals {
+      0 <= total.units <= tips_while_working(crew[at], periods[..done], shifts)
+    }
+
+    next = split(period, shifts, crew)
+    add_shares(edit totals, next.shares)
+    splits.push(next)
+  }
+
+  Earnings { splits, totals }
+}
+
+fn add_shares(edit totals: List<Money>, shares: [Share]) {
+  require totals.size == shares.size
+  claim totals.size == shares.size
+  claim every at, share in shares {
+    totals[at].units == (old totals)[at].units + share.amount.units
+  }
+
+  claim totals.sum(total => total.units)
+    == (old totals).sum(total => total.units) + shares.sum(share => share.amount.units)
+
+  for at, share in shares { totals[at] += share.amount }
 }
