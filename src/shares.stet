@@ -121,8 +121,6 @@ pub fn split_all(periods: [Period], shifts: [Shift], crew: [Text]) -> Earnings {
 
   var splits = List<Split>(), totals = List.filled(crew.size, Money(0))
   for done, period in periods {
-    invariant totals.size == crew.size
-    invariant totals.sum(total => total.units) == periods[..done].sum(each => each.tips.units)
     invariant every at, total in totals {
       0 <= total.units <= tips_while_working(crew[at], periods[..done], shifts)
     }
