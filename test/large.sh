@@ -1,0 +1,34 @@
+#!/bin/sh
+# Closes nights that are far larger than a restaurant's, and checks that the cash still adds up.
+set -eu
+
+day=10
+
+# Closes the night whose lines come from the given awk statements.
+close() {
+  day=$((day + 1))
+  { echo "date 2027-01-$day"; echo "role server 1"; awk "BEGIN { $1 }"; } > night
+  "$PROGRAM" close night > sheet
+  grep '^ *Cash ' sheet | tr -d . > cash
+  read -r _ opening paid retained < cash
+  [ "$(expr "$paid" + "$retained")" = "$(expr "$opening" + 0)" ] && [ "$paid" != 000 ] ||
+    { echo "night $day doesn't add up: $(cat cash)"; exit 1; }
+}
+
+# The largest amounts, weights and counts.
+close 'print "role owner 1000000\ntips all 05:00-05:00 1000000000\nmax-over 1000000000"
+  print "shift Ana owner 05:00-05:00\nshift Ben owner 05:00-04:59\nshift Cy server 12:00-12:01"
+  print "drawer 0.01 x 100000000000"'
+grep -q '^ *Total .* even$' sheet
+
+# Two thousand kinds of coin, which is as deep as the search goes.
+close 'print "tips all 11:00-23:00 19999.99\nshift Ana server 11:00-23:00"
+  for (i = 1; i <= 2000; i++) printf "drawer %.2f x 1\n", 100 + i * 0.37'
+
+# Two thousand people and a hundred periods, with too little change.
+close 'for (i = 0; i < 100; i++) printf "tips p%d 12:00-22:00 %.2f\n", i, 3000 + i * 1.37
+  for (i = 0; i < 2000; i++) printf "shift P%d server 11:00-%d:%02d\n", i, 13 + i % 9, i % 60
+  print "drawer 50 x 999\ndrawer 20 x 13000\ndrawer 5 x 900\ndrawer 1 x 700\ndrawer 0.25 x 300"'
+
+"$PROGRAM" balances > balances
+grep -q '^Balances after 2027-01-13$' balances
