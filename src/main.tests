@@ -36,7 +36,6 @@ const friday_sheet = """
     Ana     30.40     0.00  30.40  30.50  0.10 over  20x1 + 10x1 + 0.25x2
     Ben     10.00     0.00  10.00  10.00       even  10x1
     Total   40.40     0.00  40.40  40.50  0.10 over
-    No way of filling the envelopes comes closer.
 
   Drawer
     Value  Opening   Paid  Retained
@@ -44,6 +43,8 @@ const friday_sheet = """
        10        2      2         0
      0.25        3      2         1
      Cash    60.75  40.50     20.25
+
+  No way of filling the envelopes comes closer, with none more than 5.00 over.
 
   """
 
@@ -101,12 +102,20 @@ test "max-over 0 never overpays" with scenarios {
   })
 }
 
+test "the sheet says when the drawer is short" with scenarios {
+  with_tool(() => {
+    write_file("night", friday.replace("drawer 20 x 2", ""))
+    expect run_command("plan night").stdout.contains("The drawer holds 19.65 less than is due.")
+  })
+}
+
 test "what's over on one night comes off the next, however the name is typed" with scenarios {
   with_tool(() => {
     expect run_command("close friday") == CommandResult { stdout: friday_sheet }
     printed = run_command("close saturday").stdout
     expect printed.contains("Balances are brought forward from 2027-01-08.")
     expect printed.contains("Ana     20.35    -0.10  20.25  20.25     even  20x1 + 0.25x1")
+    expect printed.ends_with("\nEvery envelope is exact.\n")
   })
 }
 

@@ -24,6 +24,7 @@ pub fn render(night: Night, payout: Payout, previous: time.Date?) -> Text {
 
   sections.push(envelope_section(payout))
   sections.push(drawer_section(payout.till))
+  sections.push(verdict(payout, night.max_over))
   sections.join("\n")
 }
 
@@ -107,14 +108,19 @@ fn envelope_section(payout: Payout) -> Text {
   }))
 
   alignments: List<unicode.Align> = [:left, :right, :right, :right, :right, :right]
-  section("Envelopes", rows, alignments) + "  {verdict(payout)}\n"
+  section("Envelopes", rows, alignments)
 }
 
-fn verdict(payout: Payout) -> Str {
+// Says whether the envelopes are exact, and if not, why.
+fn verdict(payout: Payout, max_over: Money) -> Text {
+  if payout.payees.all(payee => payee.carried() == 0) { return "Every envelope is exact.\n" }
+
+  gap = payout.payees.sum(payee => max(payee.due(), 0)) - cash.total(payout.till.opening)
+  warning = if gap > 0 { "The drawer holds {gap} less than is due.\n" } else { "" }
   if payout.is_best {
-    "No way of filling the envelopes comes closer."
+    "{warning}No way of filling the envelopes comes closer, with none more than {max_over} over.\n"
   } else {
-    "This is the closest that the search found. It didn't try every way."
+    "{warning}This is the closest that the search found. It didn't try every way.\n"
   }
 }
 
