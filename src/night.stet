@@ -39,10 +39,24 @@ pub fn Span.shared_minutes(self, other: Span) -> Minute {
 // one person further on each day, so that the odd cent doesn't always go to the same one.
 pub fn Night.crew(self) -> List<Text> {
   claim every shift in @shifts { result.has(shift.person) }
+  claim every person in result { result.count(each => each == person) == 1 }
 
-  var names = @shifts.map(shift => shift.person).sorted()
-  names.dedup()
+  var names = List<Text>()
+  for shift in @shifts { _ = names.push_unique(shift.person) }
+  names.sort()
   if names.is_empty() { return names }
   first = @date.day_number().floor_mod(names.size)
+  rotated(names, first)
+}
+
+fn rotated(names: [Text], first: Int) -> List<Text> {
+  require 0 <= first <= names.size
+  claim every person: Text {
+    result.count(each => each == person) == names.count(each => each == person)
+  }
+
+  claim every person: Text { result.has(person) == names.has(person) }
+
+  prove names == names[..first] + names[first..]
   names[first..] + names[..first]
 }

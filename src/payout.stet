@@ -43,6 +43,12 @@ pub fn settle(night: Night, balances: Map<Text, Money>) -> Payout {
     }
   }
 
+  // Nobody is paid twice.
+  claim if succeeds {
+    people = result.payees.map(payee => payee.person)
+    every person in people { people.count(each => each == person) == 1 }
+  }
+
   // Everyone who worked or is owed money has an envelope, and starts from their own balance.
   claim if succeeds {
     every shift in night.shifts { result.payees.any(payee => payee.person == shift.person) }
@@ -84,6 +90,7 @@ pub fn settle(night: Night, balances: Map<Text, Money>) -> Payout {
 fn people_to_pay(night: Night, balances: Map<Text, Money>) -> List<Text> {
   claim every shift in night.shifts { result.has(shift.person) }
   claim every person, balance in balances { balance <= 0 or result.has(person) }
+  claim every person in result { result.count(each => each == person) == 1 }
 
   var people = night.crew()
   for person, balance in balances {
