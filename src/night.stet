@@ -57,6 +57,5 @@ fn rotated(names: [Text], first: Int) -> List<Text> {
 
   claim every person: Text { result.has(person) == names.has(person) }
 
-  prove names == names[..first] + names[first..]
   names[first..] + names[..first]
 }
