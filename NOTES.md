@@ -20,3 +20,24 @@
 5. Whatever I'm over or short is carried forward: my balance is all that I've earned, less all that
    I've been handed.
 6. A night is recorded once, and whole or not at all.
+
+## Other rules
+
+- Ties, for an odd cent or a scarce note, follow an order of names that starts one person further
+  on each day.
+- Names that differ only in case or spacing are one person, shown as first spelled in the ledger.
+  Any other difference makes a new person.
+- A period with tips is refused if nobody with a weight above 0 worked during it.
+- Periods may overlap, as for two tip jars, but need different names. One person's shifts may not.
+- Times are HH:MM on the 24-hour clock. Minutes are counted by the clock face, so the night that
+  the clocks change gets no special treatment. A shift or period can't cross `day-starts`.
+- Amounts and weights have at most two decimal places. A night's tips, and its drawer, may each
+  come to 1,000,000,000.00, and a weight to 1,000,000, which keeps the arithmetic exact.
+- The drawer is counted afresh each night, and may hold more or less than the tips. It has one line
+  for each value, so a 1 note and a 1 coin are counted together. An empty one is `drawer 1 x 0`.
+- Someone who is due nothing, or less, gets an empty envelope and is never asked for cash back.
+- The sheet leaves out someone who is off and isn't owed anything. `balances` lists all who aren't
+  even.
+- `undo` assumes that the envelopes go back in the drawer. There's no command to correct a night
+  after they've been handed out, or to write off a balance.
+- A missing ledger is started afresh, and the sheet says so. A damaged one is refused and left alone.
