@@ -74,6 +74,7 @@ Only tested:
 
 - That the search finds the closest fill, and keeps to `max-over`. It's compared with trying every
   fill of small drawers.
-- Reading the night file, matching names, who gets the odd cent, printing the sheet, and copying
-  its amounts to the ledger. The printed sheets of generated nights are audited.
+- Reading the night file, matching names, who gets the odd cent, adding up each person's shares,
+  printing the sheet, and passing amounts to and from the ledger. The printed sheets of generated
+  nights are audited.
 - That a night is saved whole or not at all, through crashes, power cuts and two runs at once.
