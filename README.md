@@ -60,9 +60,10 @@ Proved, for any night once it has been read:
 
 - Cash paid plus cash retained equals the opening cash, in total and for each note and coin.
 - Nobody has a share of a period they didn't work. A period's shares add up to its tips, and each
-  is less than a cent from that person's exact part by minutes and weight.
-- What the staff earn adds up to the night's tips. Everyone who worked or is owed money has exactly
-  one envelope, and starts from their own balance.
+  is less than a cent from that person's exact part by minutes and weight, out of all the shifts.
+- Each person earns the sum of their own shares, and what the staff earn adds up to the night's
+  tips.
+- Everyone who worked or is owed money has exactly one envelope, and starts from their own balance.
 - A balance is all that the ledger says a person earned, less all that it says they were paid.
 - The ledger never has a date twice, and closing a night doesn't change an earlier one.
 
@@ -74,7 +75,6 @@ Only tested:
 
 - That the search finds the closest fill, and keeps to `max-over`. It's compared with trying every
   fill of small drawers.
-- Reading the night file, matching names, who gets the odd cent, adding up each person's shares,
-  printing the sheet, and passing amounts to and from the ledger. The printed sheets of generated
-  nights are audited.
+- Reading the night file, matching names, who gets the odd cent, printing the sheet, and passing
+  amounts to and from the ledger. The printed sheets of generated nights are audited.
 - That a night is saved whole or not at all, through crashes, power cuts and two runs at once.

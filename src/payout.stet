@@ -4,7 +4,7 @@ import ./cash { Till, cents_in }
 import ./money { Money }
 import ./night { Night }
 import ./search
-import ./shares { Split, tips_while_working }
+import ./shares { Split, earned_cents, is_fair_split, tips_while_working }
 
 // A balance is positive if the person is short, and negative if they've been overpaid.
 pub data Payee { person: Text, brought_forward: Money, earned: Money, paid: Money }
@@ -29,6 +29,21 @@ pub fn settle(night: Night, balances: Map<Text, Money>) -> Payout {
         == result.till.envelopes.map(envelope => cents_in(envelope))
       and result.payees.sum(payee => payee.paid.units) + cents_in(result.till.retained)
         == cents_in(night.drawer)
+  }
+
+  // Each period is shared fairly among the payees.
+  claim if succeeds {
+    people = result.payees.map(payee => payee.person)
+    result.splits.size == night.periods.size and every at, period in night.periods {
+      is_fair_split(result.splits[at], period, night.shifts, people)
+    }
+  }
+
+  // Each person earns the sum of their own shares.
+  claim if succeeds {
+    every payee in result.payees {
+      payee.earned.units == earned_cents(payee.person, result.splits)
+    }
   }
 
   // What the staff earn adds up to the night's tips.

@@ -21,11 +21,51 @@ pub spec fn worked_in(person: Text, period: Period, shifts: [Shift]) -> Bool {
   }
 }
 
+spec fn exact_shift_points(shift: Shift, period: Period) -> Int {
+  minutes = min(shift.span.end, period.span.end) - max(shift.span.start, period.span.start)
+  if minutes > 0 { shift.weight.units * minutes } else { 0 }
+}
+
 spec fn exact_points(person: Text, period: Period, shifts: [Shift]) -> Int {
-  shifts.sum(shift => {
-    minutes = min(shift.span.end, period.span.end) - max(shift.span.start, period.span.start)
-    if shift.person == person and minutes > 0 { shift.weight.units * minutes } else { 0 }
-  })
+  shifts.sum(shift => if shift.person == person { exact_shift_points(shift, period) } else { 0 })
+}
+
+// The points of every shift, whoever worked it.
+spec fn pool_points(period: Period, shifts: [Shift]) -> Int {
+  shifts.sum(shift => exact_shift_points(shift, period))
+}
+
+// Everyone who worked is in the crew, and nobody is in it twice.
+pub spec fn is_whole_crew(crew: [Text], shifts: [Shift]) -> Bool {
+  (every shift in shifts { crew.has(shift.person) })
+    and (every person in crew { crew.count(each => each == person) == 1 })
+}
+
+// The share has the person's own points, and is less than a cent from tips * points / all points.
+// It's 0 if they didn't work in the period.
+pub spec fn is_fair_share(share: Share, period: Period, shifts: [Shift]) -> Bool {
+  points = exact_points(share.person, period, shifts)
+  pool = pool_points(period, shifts)
+  share.points.units == points
+    and (share.amount == 0 or (share.amount > 0 and worked_in(share.person, period, shifts)))
+    and (period.tips == 0 or -pool < share.amount.units * pool - period.tips.units * points < pool)
+}
+
+// Each of the crew has a fair share of this period, and the shares add up to its tips.
+pub spec fn is_fair_split(split: Split, period: Period, shifts: [Shift], crew: [Text]) -> Bool {
+  split.period == period
+    and split.shares.map(share => share.person) == crew
+    and split.shares.sum(share => share.amount.units) == period.tips.units
+    and (every share in split.shares { is_fair_share(share, period, shifts) })
+}
+
+spec fn own_cents(person: Text, shares: [Share]) -> Int {
+  shares.sum(share => if share.person == person { share.amount.units } else { 0 })
+}
+
+// The sum of the shares that have this person's name.
+pub spec fn earned_cents(person: Text, splits: [Split]) -> Int {
+  splits.sum(split => own_cents(person, split.shares))
 }
 
 fn shift_points(shift: Shift, period: Period) -> Points {
@@ -82,6 +122,9 @@ pub fn split(period: Period, shifts: [Shift], crew: [Text]) -> Split {
     }
   }
 
+  claim if succeeds and is_whole_crew(crew, shifts) { is_fair_split(result, period, shifts, crew) }
+
+  proof if is_whole_crew(crew, shifts) { crew_holds_the_pool(period, shifts, crew) }
   points = crew.map(person => person_points(person, period, shifts))
   tips: Money = period.tips
   amounts = if tips == 0 {
@@ -108,6 +151,16 @@ pub spec fn tips_while_working(person: Text, periods: [Period], shifts: [Shift])
 }
 
 pub fn split_all(periods: [Period], shifts: [Shift], crew: [Text]) -> Earnings {
+  proved require is_whole_crew(crew, shifts)
+  claim if succeeds {
+    result.splits.size == periods.size
+      and every at, period in periods { is_fair_split(result.splits[at], period, shifts, crew) }
+  }
+
+  claim if succeeds {
+    every at, total in result.totals { total.units == earned_cents(crew[at], result.splits) }
+  }
+
   claim if succeeds { result.totals.size == crew.size }
   claim if succeeds {
     result.totals.sum(total => total.units) == periods.sum(period => period.tips.units)
@@ -126,6 +179,12 @@ pub fn split_all(periods: [Period], shifts: [Shift], crew: [Text]) -> Earnings {
     }
 
     next = split(period, shifts, crew)
+    prove every at, share in next.shares {
+      own_cents(crew[at], next.shares) == share.amount.units
+    } by {
+      own_share(next.shares, crew, at)
+    }
+
     add_shares(edit totals, next.shares)
     splits.push(next)
   }
@@ -144,4 +203,24 @@ fn add_shares(edit totals: List<Money>, shares: [Share]) {
     == (old totals).sum(total => total.units) + shares.sum(share => share.amount.units)
 
   for at, share in shares { totals[at] += share.amount }
+}
+
+// No shift's points are left out or counted twice.
+proof fn crew_holds_the_pool(period: Period, shifts: [Shift], crew: [Text]) {
+  require is_whole_crew(crew, shifts)
+  claim crew.sum(person => exact_points(person, period, shifts)) == pool_points(period, shifts)
+
+  sum_by_rows_or_columns(
+    crew,
+    shifts,
+    (person, shift) => if shift.person == person { exact_shift_points(shift, period) } else { 0 },
+    person => exact_points(person, period, shifts),
+    shift => exact_shift_points(shift, period),
+  )
+}
+
+proof fn own_share(shares: [Share], crew: [Text], at: Int) {
+  require shares.map(share => share.person) == crew
+  require 0 <= at < crew.size and crew.count(each => each == crew[at]) == 1
+  claim own_cents(crew[at], shares) == shares[at].amount.units
 }
