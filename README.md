@@ -58,6 +58,8 @@ is exact, the closest possible, or only the closest found.
 
 Proved, for any night once it has been read:
 
+- It's refused only if its date isn't later than every closed night's, or a period has tips and
+  nobody with a weight above 0 worked then. No drawer or balance gets it refused.
 - Cash paid plus cash retained equals the opening cash, in total and for each note and coin.
 - Nobody has a share of a period they didn't work. A period's shares add up to its tips, and each
   is less than a cent from that person's exact part by minutes and weight, out of all the shifts.

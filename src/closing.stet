@@ -3,9 +3,17 @@ import ./ledger { ClosedNight, Entry, Ledger }
 import ./money { Amount }
 import ./night_file
 import ./payout { Payee }
+import ./shares { can_be_shared }
 import ./sheet
 
 pub fn close(edit book: Ledger, night_text: Str) {
+  // A night that can be read is accepted if it's the latest and its tips have someone to go to.
+  claim if night_file.parse(night_text, (old book).balances().keys()) returns night {
+    succeeds
+      == ((every closed in (old book).nights { closed.date < night.date })
+        and (every period in night.periods { can_be_shared(period, night.shifts) }))
+  }
+
   // Closing adds one night, and never changes an earlier one.
   claim if fails { book.nights == (old book).nights }
   claim if succeeds {

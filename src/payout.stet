@@ -4,7 +4,7 @@ import ./cash { Till, cents_in }
 import ./money { Money }
 import ./night { Night }
 import ./search
-import ./shares { Split, earned_cents, is_fair_split, tips_while_working }
+import ./shares { Split, can_be_shared, earned_cents, is_fair_split, tips_while_working }
 
 // A balance is positive if the person is short, and negative if they've been overpaid.
 pub data Payee { person: Text, brought_forward: Money, earned: Money, paid: Money }
@@ -22,6 +22,10 @@ pub data Payout {
 }
 
 pub fn settle(night: Night, balances: Map<Text, Money>) -> Payout {
+  // A night is refused only if some tips have nobody to go to, whatever the drawer or the balances.
+  claim succeeds == every period in night.periods { can_be_shared(period, night.shifts) }
+  claim if succeeds { result.date == night.date }
+
   // Cash paid plus cash retained equals the cash that was counted.
   claim if succeeds {
     result.till.opening == night.drawer

@@ -35,6 +35,13 @@ spec fn pool_points(period: Period, shifts: [Shift]) -> Int {
   shifts.sum(shift => exact_shift_points(shift, period))
 }
 
+// The period has no tips, or someone with a weight above 0 worked during it.
+pub spec fn can_be_shared(period: Period, shifts: [Shift]) -> Bool {
+  period.tips == 0 or any shift in shifts {
+    shift.weight > 0 and shift.span.start < period.span.end and period.span.start < shift.span.end
+  }
+}
+
 // Everyone who worked is in the crew, and nobody is in it twice.
 pub spec fn is_whole_crew(crew: [Text], shifts: [Shift]) -> Bool {
   (every shift in shifts { crew.has(shift.person) })
@@ -122,6 +129,7 @@ pub fn split(period: Period, shifts: [Shift], crew: [Text]) -> Split {
     }
   }
 
+  claim if is_whole_crew(crew, shifts) { succeeds == can_be_shared(period, shifts) }
   claim if succeeds and is_whole_crew(crew, shifts) { is_fair_split(result, period, shifts, crew) }
 
   proof if is_whole_crew(crew, shifts) { crew_holds_the_pool(period, shifts, crew) }
@@ -152,6 +160,7 @@ pub spec fn tips_while_working(person: Text, periods: [Period], shifts: [Shift])
 
 pub fn split_all(periods: [Period], shifts: [Shift], crew: [Text]) -> Earnings {
   proved require is_whole_crew(crew, shifts)
+  claim succeeds == every period in periods { can_be_shared(period, shifts) }
   claim if succeeds {
     result.splits.size == periods.size
       and every at, period in periods { is_fair_split(result.splits[at], period, shifts, crew) }
