@@ -20,6 +20,8 @@
 5. Whatever I'm over or short is carried forward: my balance is all that I've earned, less all that
    I've been handed.
 6. A night is recorded once, and whole or not at all.
+7. No envelope holds more than `max-over` above what's due. Someone who is due nothing, or less,
+   gets an empty envelope and is never asked for cash back.
 
 ## Other rules
 
@@ -35,7 +37,6 @@
   come to 1,000,000,000.00, and a weight to 1,000,000, which keeps the arithmetic exact.
 - The drawer is counted afresh each night, and may hold more or less than the tips. It has one line
   for each value, so a 1 note and a 1 coin are counted together. An empty one is `drawer 1 x 0`.
-- Someone who is due nothing, or less, gets an empty envelope and is never asked for cash back.
 - The sheet leaves out someone who is off and isn't owed anything. `balances` lists all who aren't
   even.
 - `undo` assumes that the envelopes go back in the drawer. There's no command to correct a night

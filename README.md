@@ -69,14 +69,15 @@ Proved, for any night once it has been read:
 - A balance is all that the ledger says a person earned, less all that it says they were paid.
 - The ledger never has a date twice, and closing a night doesn't change an earlier one.
 
-Checked on every run: the envelopes never use more of a note or coin than the drawer holds. The
-search isn't proved, so if it ever asked for more, the program would stop before it printed or
-saved anything.
+Checked on every run, on the fill that is paid out. The search isn't proved, so if it ever broke one
+of these, the program would stop before it printed or saved anything:
+
+- The envelopes never use more of a note or coin than the drawer holds.
+- No envelope is more than `max-over` too full, and someone who is due nothing gets an empty one.
 
 Only tested:
 
-- That the search finds the closest fill, and keeps to `max-over`. It's compared with trying every
-  fill of small drawers.
+- That the search finds the closest fill. It's compared with trying every fill of small drawers.
 - Reading the night file, matching names, who gets the odd cent, printing the sheet, and passing
   amounts to and from the ledger. The printed sheets of generated nights are audited.
 - That a night is saved whole or not at all, through crashes, power cuts and two runs at once.

@@ -1,7 +1,7 @@
 // Works out a whole night's payout.
 import time
 import ./cash { Till, cents_in }
-import ./money { Money }
+import ./money { Amount, Money }
 import ./night { Night }
 import ./search
 import ./shares { Split, can_be_shared, earned_cents, is_fair_split, tips_while_working }
@@ -11,6 +11,11 @@ pub data Payee { person: Text, brought_forward: Money, earned: Money, paid: Mone
 
 pub fn Payee.due(self) -> Money { @brought_forward + @earned }
 pub fn Payee.carried(self) -> Money { @due() - @paid }
+
+// An empty envelope is always allowed. Any other needs something due, and may be `max_over` more.
+fn Payee.is_within_limit(self, max_over: Amount) -> Bool {
+  @paid == 0 or (@due() > 0 and @paid <= @due() + max_over)
+}
 
 // The till has an envelope for each payee, and each split has a share for each, in the same order.
 pub data Payout {
@@ -33,6 +38,15 @@ pub fn settle(night: Night, balances: Map<Text, Money>) -> Payout {
         == result.till.envelopes.map(envelope => cents_in(envelope))
       and result.payees.sum(payee => payee.paid.units) + cents_in(result.till.retained)
         == cents_in(night.drawer)
+  }
+
+  // Nobody is asked for cash, is paid when nothing is due, or is paid more than `max_over` too
+  // much.
+  claim if succeeds {
+    every payee in result.payees {
+      due = payee.brought_forward.units + payee.earned.units
+      0 <= payee.paid.units <= if due > 0 { due + night.max_over.units } else { 0 }
+    }
   }
 
   // Each period is shared fairly among the payees.
@@ -102,6 +116,12 @@ pub fn settle(night: Night, balances: Map<Text, Money>) -> Payout {
   for at in 0..people.size { till.fill_envelope(found.packing.envelopes[at]) }
   payees =
     List.filled_by(people.size, at => Payee { ..unpaid[at], paid: cash.total(till.envelopes[at]) })
+
+  // The search isn't proved, so this checks the amounts that are really in the envelopes.
+  if not payees.all(payee => payee.is_within_limit(night.max_over)) {
+    panic("the search keeps each envelope within its limit")
+  }
+
   Payout { date: night.date, splits: earnings.splits, payees, till, is_best: found.is_best }
 }
 

@@ -29,3 +29,17 @@ test "someone who is off is paid what they're owed, and earns nothing" {
   expect payees([("Cy", 3.10), ("Di", -1), ("Ed", 0)])
     == ["Ana 10.00 10.00 0.00", "Ben 10.00 10.00 0.00", "Cy 0.00 3.00 0.10"]
 }
+
+fn is_allowed(brought_forward: Money, earned: Money, paid: Money, max_over: Amount) -> Bool {
+  Payee { person: "Ana", brought_forward, earned, paid }.is_within_limit(max_over)
+}
+
+test is_allowed {
+  1, 10, 16, 5     => true
+  1, 10, 16.01, 5  => false
+  -1, 10, 9, 0     => true
+  -1, 10, 9.01, 0  => false
+  -10, 10, 0.01, 5 => false
+  -12, 10, 0.01, 5 => false
+  -20, 10, 0, 5    => true
+}
