@@ -1,8 +1,10 @@
 // Closes a night: from the text of its file to a new page in the ledger.
-import ./ledger { ClosedNight, Entry, Ledger }
+import time
+import ./ledger { ClosedNight, Entry, Ledger, owed_cents, unpaid_cents }
 import ./money { Amount }
+import ./night { Night }
 import ./night_file
-import ./payout { Payee }
+import ./payout { Payee, Payout }
 import ./shares { can_be_shared }
 import ./sheet
 
@@ -21,6 +23,32 @@ pub fn close(edit book: Ledger, night_text: Str) {
       and book.nights[..book.nights.size - 1] == (old book).nights
   }
 
+  // The new night has the date, the amounts and the sheet of one payout, which is this text's.
+  claim if succeeds {
+    night = night_file.parse(night_text, (old book).balances().keys())
+    settled = payout.settle(night, (old book).balances())
+    closed = book.nights[book.nights.size - 1]
+    closed.date == night.date
+      and are_recorded(settled.payees, closed.entries)
+      and closed.sheet == sheet_lines(night, settled, (old book).last_date())
+      and is_carried_forward(settled.payees, (old book).nights, book.nights)
+  }
+
+  // What I carry tonight is what I bring to the next night, whatever that night holds.
+  claim if succeeds {
+    night = night_file.parse(night_text, (old book).balances().keys())
+    tonight = payout.settle(night, (old book).balances())
+    every next_night: Night {
+      if book.balances() returns carried and payout.settle(next_night, carried) returns next {
+        every payee in tonight.payees {
+          every later in next.payees {
+            if later.person == payee.person { later.brought_forward == payee.carried() }
+          }
+        }
+      }
+    }
+  }
+
   balances = book.balances()
   night = night_file.parse(night_text, balances.keys())
   book.check_is_next(night.date)
@@ -28,8 +56,34 @@ pub fn close(edit book: Ledger, night_text: Str) {
   book.record(ClosedNight {
     date: night.date,
     entries: settled.payees.map(payee => entry_for(payee)),
-    sheet: sheet.render(night, settled, book.last_date()).lines().map(line => Text(line)),
+    sheet: sheet_lines(night, settled, book.last_date()),
   })
+
+  proof recording_carries_forward(settled.payees, (old book).nights, book.nights)
+}
+
+spec fn are_recorded(payees: [Payee], entries: [Entry]) -> Bool {
+  entries.size == payees.size and every at, payee in payees {
+    entry = entries[at]
+    entry.person == payee.person and entry.earned == payee.earned and entry.paid == payee.paid
+  }
+}
+
+// Each payee's balance goes from what they brought to what they carry, and nobody else's changes.
+spec fn is_carried_forward(payees: [Payee], before: [ClosedNight], after: [ClosedNight]) -> Bool {
+  (every payee in payees {
+    owed_cents(before, payee.person) == payee.brought_forward.units
+      and owed_cents(after, payee.person)
+        == payee.brought_forward.units + payee.earned.units - payee.paid.units
+  })
+    and (every person: Text {
+      payees.any(payee => payee.person == person)
+        or owed_cents(after, person) == owed_cents(before, person)
+    })
+}
+
+fn sheet_lines(night: Night, settled: Payout, previous: time.Date?) -> List<Text> {
+  sheet.render(night, settled, previous).lines().map(line => Text(line))
 }
 
 fn entry_for(payee: Payee) -> Entry {
@@ -38,4 +92,29 @@ fn entry_for(payee: Payee) -> Entry {
     earned: Amount.of(payee.earned) else panic("nobody earns more than the night's tips"),
     paid: Amount.of(payee.paid) else panic("nobody is paid more than the drawer holds"),
   }
+}
+
+proof fn recording_carries_forward(payees: [Payee], before: [ClosedNight], after: [ClosedNight]) {
+  require after.size == before.size + 1 and after[..before.size] == before
+  require are_recorded(payees, after[before.size].entries)
+  require every payee in payees {
+    payee.brought_forward.units == owed_cents(before, payee.person)
+  }
+
+  require every payee in payees { payees.count(each => each.person == payee.person) == 1 }
+  claim is_carried_forward(payees, before, after)
+
+  entries = after[before.size].entries
+
+  prove every at, payee in payees {
+    unpaid_cents(entries, payee.person) == payee.earned.units - payee.paid.units
+  } by {
+    own_entry(payees, entries, at)
+  }
+}
+
+proof fn own_entry(payees: [Payee], entries: [Entry], at: Int) {
+  require are_recorded(payees, entries)
+  require 0 <= at < payees.size and payees.count(each => each.person == payees[at].person) == 1
+  claim unpaid_cents(entries, payees[at].person) == payees[at].earned.units - payees[at].paid.units
 }

@@ -45,7 +45,7 @@ pub fn Ledger.undo(edit self, date: time.Date) -> Bool {
   true
 }
 
-spec fn unpaid_cents(entries: [Entry], person: Text) -> Int {
+pub spec fn unpaid_cents(entries: [Entry], person: Text) -> Int {
   entries.sum(entry => if entry.person == person {
     entry.earned.units - entry.paid.units
   } else {
