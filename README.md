@@ -71,6 +71,8 @@ Proved, for any night once it has been read:
   What you carry from it is your new balance, and what you bring to the next night. The balance of
   someone who isn't on the sheet stays as it was.
 - The ledger never has a date twice, and closing a night doesn't change an earlier one.
+- The ledger's JSON reads back as just the nights that were written. Only `close` and `undo` change
+  a file, each by one update.
 
 Checked on every run, on the fill that is paid out. The search isn't proved, so if it ever broke one
 of these, the program would stop before it printed or saved anything:
@@ -81,6 +83,6 @@ of these, the program would stop before it printed or saved anything:
 Only tested:
 
 - That the search finds the closest fill. It's compared with trying every fill of small drawers.
-- Reading the night file, matching names, who gets the odd cent, printing the sheet, and reading
-  back the ledger's file. The printed sheets of generated nights are audited.
+- Reading the night file, matching names, who gets the odd cent, and printing the sheet. The printed
+  sheets of generated nights are audited.
 - That a night is saved whole or not at all, through crashes, power cuts and two runs at once.

@@ -31,10 +31,17 @@ Options is cli.Cli { ledger as "--ledger FILE", command as "COMMAND" }
 // Each holds the message for the user.
 type Failure = refused(Text) | damaged(Text)
 
+fn encode_ledger(book: Ledger) -> List<u8> { (json.pretty(json.encode(book)) + "\n").into_bytes() }
+
 fn decode_ledger(path: Path, saved: [u8]?) -> Ledger {
   json.decode_saved<Ledger>(saved else return Ledger()) catch e {
     fail Failure.damaged("{path} isn't a ledger that can be read: {e}")
   }
+}
+
+// The next run starts from just the nights that this one saved.
+pub proof fn ledger_reads_back(path: Path, book: Ledger) {
+  claim decode_ledger(path, encode_ledger(book)) == book
 }
 
 fn read_ledger(path: Path) -> Ledger {
@@ -48,7 +55,7 @@ fn change_ledger(path: Path, change: pure fn(edit Ledger) fails Failure) -> Ledg
   io.update(path, saved => {
     book = decode_ledger(path, saved)
     change(edit book)
-    (json.pretty(json.encode(book)) + "\n").into_bytes()
+    encode_ledger(book)
   })
 
   book
@@ -104,6 +111,10 @@ fn undo(path: Path, date: time.Date) -> Text {
 
 // Returns what to print.
 fn run(options: Options) -> Text {
+  // Only close and undo change a file, and they do it in one step, which is whole or not at all.
+  claim never uses files except [files.read, io.update]
+  claim io.update.calls.size <= if options.command is :close(_) | :undo(_) { 1 } else { 0 }
+
   path: Path = if options.ledger is some(file) { file.path() } else { "tips-ledger.json" }
   match options.command {
     :example => example.utf8_lossy()

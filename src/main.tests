@@ -173,11 +173,11 @@ test "each ledger has its own nights" with scenarios {
   })
 }
 
-test "a damaged ledger is never overwritten" with scenarios {
+test "a damaged ledger is never overwritten, or taken for an empty one" with scenarios {
   with_tool(() => {
     damaged = each("", "\{}", `{"nights":[`, friday)
     write_file("tips-ledger.json", damaged)
-    result = run_command("close friday")
+    result = run_command(each("close friday", "plan friday", "undo 2027-01-08", "balances"))
     expect result.exit_code == 2 and result.stdout == ""
     expect result.stderr.contains("isn't a ledger that can be read")
     expect read_file("tips-ledger.json") == damaged
