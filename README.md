@@ -82,7 +82,10 @@ of these, the program would stop before it printed or saved anything:
 
 Only tested:
 
-- That the search finds the closest fill. It's compared with trying every fill of small drawers.
+- That the search finds the closest fill, and is right when the sheet says that none comes closer.
+  It's compared with trying every fill of small drawers, and with an exact model on nights of 10 to
+  16 people and 10 or 12 kinds. Those drawers are ones that the model can solve: a few dozen small
+  pieces at most, and either plenty of the larger ones or just enough.
 - Reading the night file, matching names, who gets the odd cent, and printing the sheet. The printed
   sheets of generated nights are audited.
 - That a night is saved whole or not at all, through crashes, power cuts and two runs at once.

@@ -50,12 +50,15 @@ fn squares(targets: [Target], totals: [Int]) -> Int {
   sum
 }
 
-// Returns none if the packing breaks a rule.
 pub fn Problem.cost_of(self, packing: Packing) -> Int? {
-  targets = @targets()
-  var totals = List.filled(targets.size, 0), left = @counts()
+  checked_cost(@values(), @counts(), @targets(), packing)
+}
+
+// Returns none if the packing breaks a rule.
+pub fn checked_cost(values: [Int], counts: [Int], targets: [Target], packing: Packing) -> Int? {
+  var totals = List.filled(targets.size, 0), left = copy counts
   for person, envelope in packing.envelopes {
-    for kind, value in @values() {
+    for kind, value in values {
       totals[person] += value * envelope[kind]
       left[kind] -= envelope[kind]
       if envelope[kind] < 0 or left[kind] < 0 or totals[person] > targets[person].most {

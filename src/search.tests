@@ -1,4 +1,5 @@
-import ./brute_force { Problem }
+import ./brute_force { Problem, checked_cost }
+import ./full_size { dollars, euros }
 
 fn paid(values: [Int], counts: [Int], dues: [Int], max_over: Int) -> List<Int> {
   found = fill(values, counts, dues.map(due => target(due, max_over)))
@@ -42,8 +43,48 @@ test "a search that's cut short keeps the rules, and doesn't boast" (
   expect not found.is_best or found_cost == problem.lowest_cost()
 }
 
-const dollars = [10_000, 5000, 2000, 1000, 500, 100, 25, 10, 5, 1]
-const euros = [5000, 2000, 1000, 500, 200, 100, 50, 20, 10, 5, 2, 1]
+// How the search did on a problem whose lowest cost is known.
+data Attempt { packing: Packing, is_closest: Bool, says_closest: Bool }
+
+fn attempt(values: [Int], counts: [Int], targets: [Target], lowest: Int) -> Attempt {
+  found = fill(values, counts, targets, default_steps / 50)
+  found_cost =
+    checked_cost(values, counts, targets, found.packing) else panic("the packing breaks a rule")
+  expect found_cost >= lowest and (not found.is_best or found_cost == lowest)
+
+  // `fill` has usually met the best packing before it tries to rule out a better one, and that
+  // would hide a bound that rules out too much. So this asks the search to find it unaided.
+  expect cost.lower_bound(values, counts, targets) <= lowest
+  var steps = default_steps / 100
+  outcome = exhaustive.search(values, counts, targets, lowest + 1, edit steps)
+  if outcome.is_complete {
+    expect outcome.best is some(best) and checked_cost(values, counts, targets, best) == lowest
+  }
+
+  Attempt { packing: found.packing, is_closest: found_cost == lowest, says_closest: found.is_best }
+}
+
+// Tries a full-size night with notes to spare, and then with none.
+fn attempts(seed: Int) -> List<Attempt> {
+  full_size.FullNight { drawer, targets } = full_size.draw_night(seed)
+  lowest = drawer.lowest_cost(targets)
+  first = attempt(drawer.values, drawer.counts, targets, lowest)
+  if not first.is_closest or drawer.ample is none { return [first] }
+  tight = drawer.tightened(first.packing.envelopes, seed)
+  [first, attempt(drawer.values, tight, targets, lowest)]
+}
+
+test "a full-size night is only called the closest if no fill is closer" (seed: u32) {
+  expect attempts(seed).size > 0
+}
+
+// A search that never said so would pass the test above.
+test "most full-size nights get the closest fill, and many are told so" {
+  set_time_limit(120s)
+  tried = List.filled_by(100, seed => attempts(seed)).join([])
+  expect tried.count(each => each.is_closest) * 100 >= tried.size * 95
+  expect tried.count(each => each.says_closest) * 3 >= tried.size
+}
 
 test "thirty envelopes that are tipped into the drawer can be filled again exactly" {
   values: [Int] = if each(true, false) { dollars } else { euros }
