@@ -86,6 +86,6 @@ Only tested:
   It's compared with trying every fill of small drawers, and with an exact model on nights of 10 to
   16 people and 10 or 12 kinds. Those drawers are ones that the model can solve: a few dozen small
   pieces at most, and either plenty of the larger ones or just enough.
-- Reading the night file, matching names, who gets the odd cent, and printing the sheet. The printed
-  sheets of generated nights are audited.
+- Reading the night file, matching names, who gets the odd cent, and printing the sheet. Every
+  line of the sheets of generated nights, with up to 14 people, is audited to the cent.
 - That a night is saved whole or not at all, through crashes, power cuts and two runs at once.

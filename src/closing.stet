@@ -5,10 +5,11 @@ import ./money { Amount }
 import ./night { Night }
 import ./night_file
 import ./payout { Payee, Payout }
+import ./search
 import ./shares { can_be_shared }
 import ./sheet
 
-pub fn close(edit book: Ledger, night_text: Str) {
+pub fn close(edit book: Ledger, night_text: Str, search_steps: Int = search.default_steps) {
   // A night that can be read is accepted if it's the latest and its tips have someone to go to.
   claim if night_file.parse(night_text, (old book).balances().keys()) returns night {
     succeeds
@@ -26,7 +27,7 @@ pub fn close(edit book: Ledger, night_text: Str) {
   // The new night has the date, the amounts and the sheet of one payout, which is this text's.
   claim if succeeds {
     night = night_file.parse(night_text, (old book).balances().keys())
-    settled = payout.settle(night, (old book).balances())
+    settled = payout.settle(night, (old book).balances(), search_steps)
     closed = book.nights[book.nights.size - 1]
     closed.date == night.date
       and are_recorded(settled.payees, closed.entries)
@@ -37,7 +38,7 @@ pub fn close(edit book: Ledger, night_text: Str) {
   // What I carry tonight is what I bring to the next night, whatever that night holds.
   claim if succeeds {
     night = night_file.parse(night_text, (old book).balances().keys())
-    tonight = payout.settle(night, (old book).balances())
+    tonight = payout.settle(night, (old book).balances(), search_steps)
     every next_night: Night {
       if book.balances() returns carried and payout.settle(next_night, carried) returns next {
         every payee in tonight.payees {
@@ -52,7 +53,7 @@ pub fn close(edit book: Ledger, night_text: Str) {
   balances = book.balances()
   night = night_file.parse(night_text, balances.keys())
   book.check_is_next(night.date)
-  settled = payout.settle(night, balances)
+  settled = payout.settle(night, balances, search_steps)
   book.record(ClosedNight {
     date: night.date,
     entries: settled.payees.map(payee => entry_for(payee)),

@@ -1,129 +1,331 @@
 // Audits the printed sheets of several nights, as one of the staff might. It uses only what was
-// typed and what was printed.
+// typed and what was printed, reads every line, and allows no difference at all.
+import random
+import ./cost { Target }
+import ./full_size { Drawer }
 import ./money { Money }
 
-const names = ["Ana", "Ben", "Cy"]
-const values = [2000, 500, 100, 25, 10]
+// In the order that a sheet lists them.
+const names = [
+  "Ana", "Ben", "Cy", "Di", "Ed", "Flo", "Gus", "Hal", "Ivy", "Jo", "Mary Ann", "Ned", "Oz", "Zoë",
+]
 
-type Hour = Int where 10 <= it <= 21
-type Length = Int where 1 <= it <= 6
-type Tips = Int where 0 <= it <= 9000
-type Few = Int where 0 <= it <= 6
-data Work { start: Hour, length: Length, is_busser: Bool }
-
-// Lunch is from 11:00 to 15:00, and dinner from 19:00 to 01:00.
-data Entered { work: [Work?; 3], tips: [Tips; 2], counts: [Few; 5] }
-
-const period_hours = [(11, 15), (19, 25)]
-
-fn hours_text(start: Int, end: Int) -> Text { "{start}:00-{(end % 24).zero_pad(2)}:00" }
-
-fn Entered.text(self, day: Int) -> Text {
-  var text = "date 2027-01-{day.zero_pad(2)}\nrole server 1\nrole busser 0.5\n"
-  for at, (start, end) in period_hours {
-    text.add("tips p{at} {hours_text(start, end)} {Money.units(@tips[at])}\n")
-  }
-
-  for person, name in names {
-    work = @work[person] else continue
-    role = if work.is_busser { "busser" } else { "server" }
-    text.add("shift {name} {role} {hours_text(work.start, work.start + work.length)}\n")
-  }
-
-  for kind, value in values { text.add("drawer {Money.units(value)} x {@counts[kind]}\n") }
-  text
+table Role | weight_text: Str | hundredths: Int {
+  server   | "1"              | 100
+  busser   | "0.5"            | 50
+  barman   | "1.33"           | 133
+  manager  | "0"              | 0
 }
 
-// Returns each person's exact earnings in cents, or none if some tips have nobody to go to.
-fn Entered.exact_earnings(self) -> List<F64>? {
-  var earnings = List.filled(3, 0.0)
-  for at, (start, end) in period_hours {
-    var points = [0.0; 3]
-    for person in 0..3 {
-      work = @work[person] else continue
-      for hour in work.start..work.start + work.length {
-        if start <= hour < end {
-          points[person] += if work.is_busser { 0.5 } else { 1.0 }
-        }
-      }
-    }
+// Times are in minutes since the night's first midnight, and amounts are in cents.
+data Work { person: Int, role: Role, start: Int, end: Int }
+data Pool { name: Text, start: Int, end: Int, tips: Int }
+data Entered { day: Int, work: List<Work>, pools: List<Pool>, drawer: Drawer, max_over: Int }
 
-    if @tips[at] == 0 { continue }
-    if points.sum() == 0.0 { return none }
-    for person in 0..3 {
-      earnings[person] += F64(@tips[at]) * points[person] / points.sum()
+// What the auditor remembers from the earlier sheets. Someone who has been on none has no balance.
+data Memory { last_day: Int? = none, owed: Map<Int, Int> = Map() }
+
+// Shifts and periods overlap each other in any way, and may pass midnight. On some nights all times
+// are whole hours, so that there are ties, and shifts that only touch a period.
+fn draw_entered(edit rng: random.Rng, day: Int, staff: Int, memory: Memory) -> Entered {
+  grain = if rng.below(3) == 0 { 60 } else { 1 }
+  var work = List<Work>()
+  for person in 0..staff {
+    var start = 600 + rng.below(420) / grain * grain
+    for _ in 0..[0, 1, 1, 1, 2, 2][rng.below(6)] {
+      end = start + grain + rng.below(300) / grain * grain
+      work.push(Work { person, role: Role.all[rng.below(4)], start, end })
+      start = end + rng.below(2) * 60
     }
   }
 
-  earnings
+  var pools = List<Pool>(), start = 540
+  for at in 0..rng.below(5) {
+    start += grain + rng.below(180) / grain * grain
+    end = start + grain + rng.below(400) / grain * grain
+    tips = rng.below([1, 30, 5000, 90_000, 90_000][rng.below(5)])
+    pools.push(Pool { name: "jar {at}", start, end, tips })
+  }
+
+  max_over = [0, 3, 500, 500, 2500][rng.below(5)]
+  most = pools.sum(pool => pool.tips) + max(memory.owed.values().max() else 0, 0) + max_over
+  Entered { day, work, pools, drawer: full_size.draw_drawer(edit rng, staff, most), max_over }
 }
 
+fn amount(cents: Int) -> Text { "{Money.units(cents)}" }
+
+fn face(cents: Int) -> Text {
+  if cents % 100 == 0 { "{cents / 100}" } else { amount(cents) }
+}
+
+fn clock(minute: Int) -> Text {
+  "{(minute / 60 % 24).zero_pad(2)}:{(minute % 60).zero_pad(2)}"
+}
+
+fn date_text(day: Int) -> Text { "2027-01-{day.zero_pad(2)}" }
 fn cents(word: Str) -> Int { (Money.read(word) else panic("expected an amount")).units }
 
-// Returns the words of the row that begins with `label`, in the table with this title.
-fn row(lines: [Text], title: Str, label: Str) -> List<Text>? {
-  top = try lines.find_where(line => line == title)
-  lines[top..]
-    .map(line => line.words().map(word => Text(word)))
-    .first_where(words => words.first() == label)
-}
-
-// Returns how many pieces of this value an envelope's row lists.
-fn listed(words: [Text], value: Int) -> Int {
-  words.sum(word => {
-    (face, some(count)) = word.cut('x') else return 0
-    if cents(face) == value { count.to_int() else panic("expected a count") } else { 0 }
-  })
-}
-
-test "the sheets of several nights pass an audit" (nights: [Entered; 4]) {
-  var book = Ledger(), owed = [0; 3]
-  for index, entered in nights {
-    exact = entered.exact_earnings() else {
-      expect close(edit book, entered.text(index + 1)) fails _
-      continue
-    }
-
-    close(edit book, entered.text(index + 1))
-    lines = book.nights[book.nights.size - 1].sheet
-    var left = entered.counts.map(count => Int(count)), all_earned = 0, all_paid = 0
-    for person, name in names {
-      words = row(lines, "Envelopes", name) else {
-        expect entered.work[person] is none and owed[person] <= 0
-        continue
-      }
-
-      // Each of the two periods may be rounded by less than a cent.
-      earned = cents(words[1])
-      expect (F64(earned) - exact[person]).abs() < 2.0 and (exact[person] > 0.0 or earned == 0)
-      due = owed[person] + earned
-      expect cents(words[2]) == owed[person] and cents(words[3]) == due
-
-      paid = values.sum(value => value * listed(words, value))
-      expect cents(words[4]) == paid and (paid == 0 or (due > 0 and paid <= due + 500))
-      owed[person] = due - paid
-      if paid == due {
-        expect words[5] == "even"
-      } else {
-        expect cents(words[5]) == (due - paid).abs()
-        expect words[6] == if paid < due { "short" } else { "over" }
-      }
-
-      for kind, value in values { left[kind] -= listed(words, value) }
-      all_earned += earned
-      all_paid += paid
-    }
-
-    expect all_earned == entered.tips[0] + entered.tips[1] and left.all(count => count >= 0)
-    var retained = 0
-    for kind, label in ["20", "5", "1", "0.25", "0.10"] {
-      opening = entered.counts[kind]
-      expect row(lines, "Drawer", label)?.join(" ")
-        == "{label} {opening} {opening - left[kind]} {left[kind]}"
-      retained += values[kind] * left[kind]
-    }
-
-    totals = row(lines, "Drawer", "Cash") else panic("the drawer has totals")
-    expect totals[1..].map(word => cents(word)) == [all_paid + retained, all_paid, retained]
+fn standing(owed: Int) -> Text {
+  if owed == 0 {
+    "even"
+  } else {
+    "{amount(owed.abs())} {if owed > 0 { "short" } else { "over" }}"
   }
+}
+
+// The lines are shuffled, and a name that the ledger knows may be typed in capitals.
+fn Entered.text(self, edit rng: random.Rng, memory: Memory) -> Text {
+  var lines = Role.all.map(role => "role {role.name} {role.weight_text}")
+  lines.push("date {date_text(@day)}")
+  if @max_over != 500 { lines.push("max-over {amount(@max_over)}") }
+  for pool in @pools {
+    lines.push("tips {pool.name} {clock(pool.start)}-{clock(pool.end)} {amount(pool.tips)}")
+  }
+
+  for work in @work {
+    name = names[work.person]
+    typed = if memory.owed.has(work.person) and rng.below(4) == 0 {
+      name.upper_ascii()
+    } else {
+      Text(name)
+    }
+
+    lines.push("shift {typed} {work.role.name} {clock(work.start)}-{clock(work.end)}")
+  }
+
+  for kind, value in @drawer.values { lines.push("drawer {face(value)} x {@drawer.counts[kind]}") }
+  rng.shuffle(edit lines)
+  lines.join("\n")
+}
+
+fn Work.minutes_in(self, pool: Pool) -> Int {
+  var minutes = 0
+  for minute in @start..@end {
+    if pool.start <= minute < pool.end { minutes += 1 }
+  }
+
+  minutes
+}
+
+fn points(work: [Work], pool: Pool) -> Int {
+  work.sum(each => each.minutes_in(pool) * each.role.hundredths)
+}
+
+// A sheet's lines that haven't been read yet. Each is read as its cells, with a | between them.
+data Reader { lines: List<Text> }
+
+fn Reader.next(edit self) -> Text {
+  @lines.remove(0).split_text("  ").map(cell => cell.trim()).filter(cell => cell != "").join("|")
+}
+
+fn last_cell(line: Str) -> Text {
+  Text(line.cut_last('|').1 else panic("expected a table's row"))
+}
+
+// Adds each person's share to what they've earned.
+fn audit_period(edit reader: Reader, work: [Work], pool: Pool, edit earned: List<Int>) {
+  hours = "{clock(pool.start)}-{clock(pool.end)}"
+  expect reader.next() == "{pool.name}, {hours}: {amount(pool.tips)} in tips"
+  expect reader.next() == "Name|Minutes x weight|Points|Share"
+
+  // What rounding down takes from each person, in parts of a cent, by whether they got an odd cent.
+  var rounded_up = List<Int>(), rounded_down = List<Int>(), shared = 0
+  all_points = points(work, pool)
+  whole = max(all_points, 1)
+  for person, name in names {
+    own = work.filter(each => each.person == person and each.minutes_in(pool) > 0)
+    if own.is_empty() { continue }
+    terms = own.map(each => "{each.minutes_in(pool)} x {each.role.weight_text} {each.role.name}")
+    line = reader.next()
+    share = cents(last_cell(line))
+    expect line == "{name}|{terms.join(" + ")}|{amount(points(own, pool))}|{amount(share)}"
+
+    exact = pool.tips * points(own, pool)
+    if share == exact / whole {
+      rounded_down.push(exact % whole)
+    } else {
+      expect share == exact / whole + 1 and exact % whole > 0
+      rounded_up.push(exact % whole)
+    }
+
+    earned[person] += share
+    shared += share
+  }
+
+  expect shared == pool.tips and rounded_up.all(up => rounded_down.all(down => down <= up))
+  expect reader.next() == "Total|{amount(all_points)}|{amount(pool.tips)}"
+  expect reader.next() == ""
+}
+
+data Row { earned: Int, brought: Int, paid: Int }
+
+fn Row.due(self) -> Int { @earned + @brought }
+
+fn Row.text(self) -> Text {
+  [@earned, @brought, @due(), @paid].map(each => amount(each)).join("|")
+    + "|{standing(@due() - @paid)}"
+}
+
+// Returns the pieces that an envelope lists, as a count of each value.
+fn listed(contents: Str, values: [Int]) -> List<Int> {
+  var counts = List.filled(values.size, 0)
+  if contents == "empty" { return counts }
+  for term in contents.split_text(" + ") {
+    (value, some(count)) = term.cut('x') else panic("expected a value and a count")
+    kind = values.find_where(each => face(each) == value) else panic("expected one of the drawer's")
+    counts[kind] += count.to_int() else panic("expected a count")
+    expect counts[kind] > 0
+  }
+
+  counts
+}
+
+// Takes each envelope's pieces from `left`, and updates the balances.
+fn audit_envelopes(
+  edit reader: Reader,
+  entered: Entered,
+  earned: [Int],
+  edit left: List<Int>,
+  edit memory: Memory,
+) -> List<Row> {
+  expect reader.next() == "Envelopes"
+  expect reader.next() == "Name|Earned|Brought|Due|Paid|Carried|Value x count"
+  var rows = List<Row>()
+  for person, name in names {
+    brought = memory.owed.get(person) else 0
+    if brought <= 0 and not entered.work.any(work => work.person == person) { continue }
+    line = reader.next()
+    var row = Row { earned: earned[person], brought, paid: 0 }
+    for kind, count in listed(last_cell(line), entered.drawer.values) {
+      row.paid += count * entered.drawer.values[kind]
+      left[kind] -= count
+    }
+
+    expect line == "{name}|{row.text()}|{last_cell(line)}"
+    expect row.paid == 0 or (row.due() > 0 and row.paid <= row.due() + entered.max_over)
+    memory.owed[person] = row.due() - row.paid
+    rows.push(row)
+  }
+
+  total = Row {
+    earned: entered.pools.sum(pool => pool.tips),
+    brought: rows.sum(row => row.brought),
+    paid: rows.sum(row => row.paid),
+  }
+
+  expect reader.next() == "Total|{total.text()}"
+  expect reader.next() == ""
+  rows
+}
+
+// Returns the opening cash.
+fn audit_drawer(edit reader: Reader, drawer: Drawer, left: [Int], paid: Int) -> Int {
+  expect reader.next() == "Drawer"
+  expect reader.next() == "Value|Opening|Paid|Retained"
+  var opening = 0
+  for kind, value in drawer.values {
+    count = drawer.counts[kind]
+    expect left[kind] >= 0
+    expect reader.next() == "{face(value)}|{count}|{count - left[kind]}|{left[kind]}"
+    opening += value * count
+  }
+
+  expect reader.next() == "Cash|{amount(opening)}|{amount(paid)}|{amount(opening - paid)}"
+  expect reader.next() == ""
+  opening
+}
+
+type Ending = refused | exact | closest | closest_found | short_drawer
+
+fn audit_verdict(edit reader: Reader, entered: Entered, rows: [Row], opening: Int) -> Ending {
+  if rows.all(row => row.paid == row.due()) {
+    expect reader.next() == "Every envelope is exact."
+    return :exact
+  }
+
+  to_pay = rows.filter(row => row.due() > 0)
+  gap = to_pay.sum(row => row.due()) - opening
+  if gap > 0 {
+    expect reader.next() == "The drawer holds {amount(gap)} less than is due."
+  }
+
+  line = reader.next()
+  says_closest = line != "This is the closest that the search found. It didn't try every way."
+  if says_closest {
+    over = amount(entered.max_over)
+    expect line == "No way of filling the envelopes comes closer, with none more than {over} over."
+    targets = to_pay.map(row => Target { due: row.due(), most: row.due() + entered.max_over })
+    expect to_pay.sum(row => (row.due() - row.paid).pow(2)) == entered.drawer.lowest_cost(targets)
+  }
+
+  if gap > 0 { :short_drawer } else if says_closest { :closest } else { :closest_found }
+}
+
+fn audit_sheet(lines: [Text], entered: Entered, edit memory: Memory) -> Ending {
+  var reader = Reader { lines }
+  expect reader.next() == "Tips for {date_text(entered.day)}"
+  expect reader.next()
+    == if memory.last_day is some(day) {
+      "Balances are brought forward from {date_text(day)}."
+    } else {
+      "This is the first night in the ledger."
+    }
+
+  expect reader.next() == ""
+  memory.last_day = entered.day
+
+  var earned = List.filled(names.size, 0), left = copy entered.drawer.counts
+  for pool in entered.pools { audit_period(edit reader, entered.work, pool, edit earned) }
+  rows = audit_envelopes(edit reader, entered, earned, edit left, edit memory)
+  opening = audit_drawer(edit reader, entered.drawer, left, rows.sum(row => row.paid))
+  ending = audit_verdict(edit reader, entered, rows, opening)
+  expect reader.lines.is_empty()
+  ending
+}
+
+fn audit_balances(book: Ledger, memory: Memory) {
+  date = book.last_date() else return
+  var reader = Reader {
+    lines: sheet.render_balances(date, book.balances()).lines().map(line => Text(line)),
+  }
+
+  expect reader.next() == "Balances after {date_text(memory.last_day else 0)}"
+  for person, name in names {
+    owed = memory.owed.get(person) else 0
+    if owed != 0 { expect reader.next() == "{name}|{standing(owed)}" }
+  }
+
+  expect reader.next() == "Total|{standing(memory.owed.values().sum())}"
+  expect reader.lines.is_empty()
+}
+
+type Staff = Int where 1 <= it <= names.size
+
+// The search gets a small part of its usual work, which is quicker and often cuts it short.
+fn audit_five_nights(seed: Int, staff: Staff) -> List<Ending> {
+  var rng = random.new(seed), book = Ledger(), memory = Memory {}, endings = List<Ending>()
+  for day in 1..=5 {
+    entered = draw_entered(edit rng, day, staff, memory)
+    text = entered.text(edit rng, memory)
+    if entered.pools.any(pool => pool.tips > 0 and points(entered.work, pool) == 0) {
+      expect close(edit book, text) fails shares.NobodyToShare { .. }
+      endings.push(:refused)
+    } else {
+      close(edit book, text, search.default_steps / 200)
+      endings.push(audit_sheet(book.nights[book.nights.size - 1].sheet, entered, edit memory))
+    }
+
+    audit_balances(book, memory)
+  }
+
+  endings
+}
+
+test "the sheets of several nights pass an audit" (seed: u32, staff: Staff) {
+  expect audit_five_nights(seed, staff).size == 5
+}
+
+test "the audit meets every ending with a full staff" {
+  endings = List.filled_by(30, seed => audit_five_nights(seed, names.size)).join([])
+  expect Ending.all.filter(ending => not endings.has(ending)) == []
 }

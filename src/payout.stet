@@ -26,7 +26,11 @@ pub data Payout {
   is_best: Bool,
 }
 
-pub fn settle(night: Night, balances: Map<Text, Money>) -> Payout {
+pub fn settle(
+  night: Night,
+  balances: Map<Text, Money>,
+  search_steps: Int = search.default_steps,
+) -> Payout {
   // A night is refused only if some tips have nobody to go to, whatever the drawer or the balances.
   claim succeeds == every period in night.periods { can_be_shared(period, night.shifts) }
   claim if succeeds { result.date == night.date }
@@ -110,6 +114,7 @@ pub fn settle(night: Night, balances: Map<Text, Money>) -> Payout {
     night.drawer.map(stack => stack.value.units),
     night.drawer.map(stack => Int(stack.count)),
     unpaid.map(payee => search.target(payee.due().units, night.max_over.units)),
+    search_steps,
   )
 
   var till = Till(night.drawer)
