@@ -25,7 +25,7 @@ table Keyword | word: Str    | operands: Str               | is_setting: Bool {
 type Line { number: Int, keyword: Keyword, operands: List<Text> }
 type Role { name: Text, weight: Weight }
 
-// What has been read so far. The keys of the maps come from `unicode.name_key`.
+// What has been read so far. The keys of the maps come from `unicode.name_key` or `person_key`.
 type Draft {
   date: time.Date? = none,
   day_start: ClockTime? = none,
@@ -39,11 +39,12 @@ type Draft {
   total_cash: Amount = 0,
 }
 
-// A name that differs from one of `known_people` only in case is given that spelling.
+// A name that differs from one of `known_people` only in case or spacing is given that spelling,
+// or the first if there are several.
 pub fn parse(text: Str, known_people: [Text] = []) -> Night {
   lines = split_lines(text)
   var draft = Draft {
-    spellings: Map.of(known_people, person => (unicode.name_key(person), person)),
+    spellings: Map.of(known_people.reversed(), person => (person_key(person), person)),
   }
 
   // Settings are read first, since the other lines refer to them.
@@ -63,6 +64,9 @@ pub fn parse(text: Str, known_people: [Text] = []) -> Night {
     max_over: draft.max_over else default_max_over,
   }
 }
+
+// `name_key` alone would tell a no-break space from an ordinary one.
+fn person_key(name: Str) -> Text { unicode.name_key(unicode.words(name).join(" ")) }
 
 fn missing(keyword: Keyword) -> Invalid {
   Invalid { line_number: none, message: "there's no {keyword.word} line" }
@@ -140,7 +144,7 @@ fn Draft.add_shift(edit self, name: Str, role_name: Str, span_text: Str) {
   span = fields.span(span_text, @day_start else default_day_start)
   role = @roles.get(unicode.name_key(role_name))
     else fail Mistake { message: "there's no role line for '{role_name}'" }
-  person = copy @spellings.get_or_insert(unicode.name_key(name), name)
+  person = copy @spellings.get_or_insert(person_key(name), name)
   if @shifts.any(other => other.person == person and other.span.shared_minutes(span) > 0) {
     fail Mistake { message: "{person} already has a shift during {span_text}" }
   }

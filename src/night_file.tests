@@ -44,6 +44,16 @@ test "a name is one person whatever its case, and keeps its first spelling" {
   expect night.crew() == ["Zoë"]
 }
 
+// Text that's pasted from a document often has one, and it looks just like a space.
+test "a no-break space in a name doesn't make another person" {
+  pasted = "shift Mary\u{a0}Ann server 11:00-15:00"
+  typed = "shift Mary Ann server 11:00-15:00"
+  expect complaint("{typed}\n{pasted}") == "4: Mary Ann already has a shift during 11:00-15:00"
+  expect parse(start + pasted + drawer, ["Mary Ann"]).crew() == ["Mary Ann"]
+  expect parse(start + typed + drawer, ["Mary\u{a0}Ann"]).crew() == ["Mary\u{a0}Ann"]
+  expect parse(start + pasted + drawer, ["Mary Ann", "Mary\u{a0}Ann"]).crew() == ["Mary Ann"]
+}
+
 test "nobody works two shifts at once" {
   expect complaint("shift Ana server 11:00-15:00\nshift ana server 14:59-18:00")
     == "4: Ana already has a shift during 14:59-18:00"
