@@ -60,13 +60,13 @@ pub fn clock_text(minute: Minute) -> Text {
   "{(minute / 60 % 24).zero_pad(2)}:{(minute % 60).zero_pad(2)}"
 }
 
-// A time that's earlier than `day_start` is after midnight.
+// A time that's earlier than `day_start` is after midnight, and so is 24:00.
 pub fn span(word: Str, day_start: ClockTime) -> Span {
   (first, some(last)) = word.cut('-')
     else fail Mistake { message: "'{word}' isn't a span of time such as 17:00-23:30" }
   from = clock_time(first)
   to = clock_time(last)
-  start = if from < day_start { from + minutes_per_day } else { from }
+  start = if from < day_start or first == "24:00" { from + minutes_per_day } else { from }
   end = if to <= day_start { to + minutes_per_day } else { to }
   if start >= end {
     fail Mistake {

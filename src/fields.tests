@@ -29,6 +29,11 @@ test "a span that's backward, empty or not on the 24-hour clock is refused" {
   }
 }
 
+test "24:00 is the end of a day that starts at midnight, and never its start" {
+  expect span("24:00-02:00", 300) == Span { start: 1440, end: 1560 }
+  expect span(each("24:00-02:00", "24:00-24:00"), 0) fails Mistake { .. }
+}
+
 test "a time reads back as it's printed" (minute: ClockTime) {
   expect clock_time(clock_text(minute)) == minute
 }
