@@ -102,6 +102,17 @@ test "max-over 0 never overpays" with scenarios {
   })
 }
 
+test "a larger max-over rounds an envelope up to just that much over" with scenarios {
+  with_tool(() => {
+    only_fifties = saturday.replace("drawer 20 x 2\ndrawer 0.25 x 3", "drawer 50 x 2")
+    night = only_fifties.replace("20.35", "40")
+    write_file("night", night + "\nmax-over 10")
+    expect run_command("plan night").stdout.contains("50.00  10.00 over  50x1")
+    write_file("night", night + "\nmax-over 9.99")
+    expect run_command("plan night").stdout.contains("0.00  40.00 short  empty")
+  })
+}
+
 test "the sheet says when the drawer is short" with scenarios {
   with_tool(() => {
     write_file("night", friday.replace("drawer 20 x 2", ""))
