@@ -18,6 +18,12 @@ pub fn target(due: Int, max_over: Int) -> Target {
   require max_over >= 0
   claim result.most == 0 or (due > 0 and result.most <= due + max_over)
 
+  // No amount that `max_over` allows is ruled out, unless an empty envelope would be closer.
+  claim result.due == max(due, 0)
+  claim every paid: Int {
+    if due > 0 and result.most < paid <= due + max_over { paid - due > due }
+  }
+
   if due <= 0 { return Target { due: 0, most: 0 } }
 
   // Paying more than twice what's due would be further off than paying nothing.
