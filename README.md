@@ -74,6 +74,9 @@ Proved, for any night once it has been read:
 - The ledger's JSON reads back as just the nights that were written. Only `close` and `undo` change
   a file, each by one update.
 
+The proofs start from the night as it was read, and end before its numbers are put into text. They
+cover the runs that finish, and don't rule out the program stopping on an error of its own.
+
 Checked on every run, on the fill that is paid out. The search isn't proved, so if it ever broke one
 of these, the program would stop before it printed or saved anything:
 
@@ -88,4 +91,6 @@ Only tested:
   pieces at most, and either plenty of the larger ones or just enough.
 - Reading the night file, matching names, who gets the odd cent, and printing the sheet. Every
   line of the sheets of generated nights, with up to 14 people, is audited to the cent.
-- That a night is saved whole or not at all, through crashes, power cuts and two runs at once.
+- That `close` saves and prints the night that it worked out, and that a night is saved whole or not
+  at all, through crashes, power cuts and two runs at once.
+- That a valid night runs to the end, even with the largest amounts or 2,000 people.

@@ -109,6 +109,9 @@ fn undo(path: Path, date: time.Date) -> Text {
   "Removed {date}. Put the cash from its envelopes back in the drawer.\n"
 }
 
+// Nothing goes around `run`, whose claims say which commands may change a file.
+claim never uses files except [run]
+
 // Returns what to print.
 fn run(options: Options) -> Text {
   // Only close and undo change a file, and they do it in one step, which is whole or not at all.
