@@ -90,3 +90,10 @@ test "the drawer has one count for each note or coin" {
     == "4: the drawer comes to more than 1000000000.00"
   expect parse(start) fails Invalid { line_number: none, message: "there's no drawer line" }
 }
+
+test "a second shift or period on a line isn't taken for part of the name" {
+  expect complaint("shift Ana server 11:00-15:00 server 17:00-22:00")
+    == "3: a line has one span of time, so 11:00-15:00 needs a line of its own"
+  expect complaint("tips lunch 11:00-15:00 100 dinner 17:00-22:00 30")
+    == "3: a line has one span of time, so 11:00-15:00 needs a line of its own"
+}
