@@ -97,3 +97,35 @@ test "a second shift or period on a line isn't taken for part of the name" {
   expect complaint("tips lunch 11:00-15:00 100 dinner 17:00-22:00 30")
     == "3: a line has one span of time, so 11:00-15:00 needs a line of its own"
 }
+
+// A valid night. Each of its lines makes a difference to what's read.
+const whole_night = [
+  "date 2027-01-08",
+  "day-starts 03:00",
+  "max-over 2",
+  "role server 1",
+  "tips jar 1 04:00-15:00 100",
+  "tips tables 10-19 at 17:00 17:00-22:00 30",
+  "shift Mary Ann server 04:00-15:00",
+  "shift Jean-Luc 2 server 17:00-22:00",
+  "drawer 20 x 6",
+  "drawer 5 x 2",
+]
+
+// The night, with `joint` in place of the line break between two of its lines.
+fn with_lines_joined(first: Int, joint: Str, second: Int) -> Text {
+  var lines: List<Text> = ["{whole_night[first]}{joint}{whole_night[second]}"]
+  for at, line in whole_night {
+    if at != first and at != second { lines.push(line) }
+  }
+
+  lines.join("\n")
+}
+
+test "any two lines that run together are refused, so neither is lost" {
+  first = each(0..whole_night.size)
+  second = (first + each(1..whole_night.size)) % whole_night.size
+  expect parse(with_lines_joined(first, "\n", second)).crew().sorted() == ["Jean-Luc 2", "Mary Ann"]
+  joined = with_lines_joined(first, each(" ", "", ", ", ";"), second)
+  expect parse(joined) fails Invalid { line_number: 1, .. }
+}
