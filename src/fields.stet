@@ -1,4 +1,4 @@
-// Reads the single words of a night file: numbers, dates and times.
+// Reads the fields of a night file: names, numbers, dates and times.
 import time
 import ./cash { Count, Denomination }
 import ./money { Amount, Money, max_amount }
@@ -40,6 +40,18 @@ pub fn weight(word: Str) -> Weight {
   }
 
   fail Mistake { message: "'{word}' isn't a weight such as 0.75, from 0 to {max_weight}" }
+}
+
+// The name of a person or a period, which may have several words. If one is a span of time, two
+// lines have run together, and the first would be lost.
+pub fn name(words: [Text]) -> Text {
+  for word in words {
+    if word.count(":") >= 2 and word.bytes.any(b => b.is_digit()) {
+      fail Mistake { message: "a line has one span of time, so {word} needs a line of its own" }
+    }
+  }
+
+  words.join(" ")
 }
 
 pub fn date(word: Str) -> time.Date {

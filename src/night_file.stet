@@ -112,10 +112,8 @@ fn Draft.add(edit self, line: Line) {
     }
     (:role, [name, weight]) => @add_role(name, weight)
     (:drawer, [value, "x" | "X", count]) => @add_stack(value, count)
-
-    // The name of a period or a person may have several words.
-    (:tips, [_, .., span, tips]) => @add_period(words[..words.size - 2].join(" "), span, tips)
-    (:shift, [_, .., role, span]) => @add_shift(words[..words.size - 2].join(" "), role, span)
+    (:tips, [_, .., span, tips]) => @add_period(fields.name(words[..words.size - 2]), span, tips)
+    (:shift, [_, .., role, span]) => @add_shift(fields.name(words[..words.size - 2]), role, span)
     else => fail Mistake { message: "expected {line.keyword.word} {line.keyword.operands}" }
   }
 }
