@@ -129,3 +129,8 @@ test "any two lines that run together are refused, so neither is lost" {
   joined = with_lines_joined(first, each(" ", "", ", ", ";"), second)
   expect parse(joined) fails Invalid { line_number: 1, .. }
 }
+
+test "a comment doesn't hide a line that an editor shows below it" {
+  expect complaint("# lunch{each("\r", "\u{2028}")}tips lunch 11:00-15:00 100")
+    == "3: there's an unusual line break in this line, so type it again"
+}
