@@ -134,3 +134,19 @@ test "a comment doesn't hide a line that an editor shows below it" {
   expect complaint("# lunch{each("\r", "\u{2028}")}tips lunch 11:00-15:00 100")
     == "3: there's an unusual line break in this line, so type it again"
 }
+
+test "a line break of any kind is either read as one or refused" {
+  first = each(0..whole_night.size)
+  second = (first + 1) % whole_night.size
+  comment = each("", " #", " # \u{200f}a\tnote")
+  expected = parse(with_lines_joined(first, "\n", second))
+  for usual in ["\n", "\r\n", "\r\r\n", "\n\u{c}"] {
+    expect parse(with_lines_joined(first, comment + usual, second)) == expected
+  }
+
+  // These are the rest of Unicode's mandatory breaks.
+  for unusual in ["\u{b}", "\u{c}", "\r", "\u{85}", "\u{2028}", "\u{2029}"] {
+    joined = with_lines_joined(first, comment + unusual, second)
+    expect parse(joined) fails Invalid { line_number: 1, .. }
+  }
+}
