@@ -30,6 +30,7 @@
 - Names that differ only in case or spacing are one person, shown as first spelled in the ledger.
   A no-break space counts as a space. Any other difference makes a new person.
 - The name of a person or a period can't hold a span of time, since that's two lines run together.
+- Lines end with LF or CR LF. Any other kind of line break within one is refused, even in a comment.
 - A period with tips is refused if nobody with a weight above 0 worked during it.
 - Periods may overlap, as for two tip jars, but need different names. One person's shifts may not.
 - Times are HH:MM on the 24-hour clock. Minutes are counted by the clock face, so the night that

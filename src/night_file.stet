@@ -72,10 +72,19 @@ fn missing(keyword: Keyword) -> Invalid {
   Invalid { line_number: none, message: "there's no {keyword.word} line" }
 }
 
+// Some editors start a new line at these and some don't, so there's no telling what the manager
+// saw.
+fn is_line_break(c: Char) -> Bool { c is '\u{b}'..='\r' | '\u{85}' | '\u{2028}' | '\u{2029}' }
+
 fn split_lines(text: Str) -> List<Line> {
   var lines = List<Line>()
   for index, line in text.trim_prefix("\u{feff}").lines() {
     number = index + 1
+    if unicode.trim(line).char_list().any(c => is_line_break(c)) {
+      message = "there's an unusual line break in this line, so type it again"
+      fail Invalid { line_number: number, message }
+    }
+
     words = line.cut('#').0.words().map(word => Text(word))
     first = words.first() else continue
     if words.any(word => word.char_list().any(c => c.is_unsafe_to_print())) {
