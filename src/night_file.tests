@@ -150,3 +150,17 @@ test "a line break of any kind is either read as one or refused" {
     expect parse(joined) fails Invalid { line_number: 1, .. }
   }
 }
+
+test "a zero-width space in a name doesn't make another person" {
+  expect parse(start + "shift Ana\u{200b} server 11:00-15:00" + drawer, ["Ana"]).crew() == ["Ana"]
+}
+
+test "a no-break space doesn't let a period be counted twice" {
+  expect complaint("tips late bar 23:00-01:00 30\ntips late\u{a0}bar 23:00-01:00 30")
+    == "4: the period late bar is given twice"
+}
+
+test "a name can't be blank" {
+  expect complaint("shift {each("\u{a0}", "\u{200b}")} server 11:00-15:00")
+    == "3: expected shift PERSON ROLE HH:MM-HH:MM"
+}
