@@ -164,3 +164,36 @@ test "a name can't be blank" {
   expect complaint("shift {each("\u{a0}", "\u{200b}")} server 11:00-15:00")
     == "3: expected shift PERSON ROLE HH:MM-HH:MM"
 }
+
+// Leaves out the control characters, which a line can't have, and any above U+FFFF.
+fn printable_chars(is_wanted: fn(Char) -> Bool) -> List<Char> {
+  var found = List<Char>()
+  for code in 0..0x10000 {
+    if Char.of(u32(code)) is some(c) and is_wanted(c) and not c.is_unsafe_to_print() {
+      found.push(c)
+    }
+  }
+
+  found
+}
+
+test "a night reads the same with any kind of space" {
+  text = " " + whole_night.join(" \n \n ")
+  for space in printable_chars(c => c.is_space()) {
+    expect parse(text.replace(" ", "{space}")) == parse(text)
+  }
+}
+
+test "no invisible character makes another person, period or role" {
+  for unseen in printable_chars(c => unicode.is_default_ignorable(c)) {
+    for name in ["{unseen}Jo Ann", "J{unseen}o Ann", "Jo {unseen} Ann", "Jo Ann{unseen}"] {
+      expect parse("{start}shift {name} server 11:00-15:00{drawer}", ["Jo Ann"]).crew()
+        == ["Jo Ann"]
+      expect parse("{start}shift Jo Ann server 11:00-15:00{drawer}", [name]).crew() == [name]
+      expect complaint("tips {name} 11:00-15:00 5\ntips Jo Ann 11:00-15:00 5")
+        == "4: the period Jo Ann is given twice"
+    }
+
+    expect complaint("role ho{unseen}st 1\nrole host 2") == "4: the role host is given twice"
+  }
+}
