@@ -27,8 +27,9 @@
 
 - Ties, for an odd cent or a scarce note, follow an order of names that starts one person further
   on each day.
-- Names that differ only in case or spacing are one person, shown as first spelled in the ledger.
-  A no-break space counts as a space. Any other difference makes a new person.
+- Names that differ only in case, spacing or invisible characters are one person, shown as first
+  spelled in the ledger. Any other difference makes a new person. Periods and roles match in the
+  same way, and a no-break space counts as a space anywhere in the file.
 - The name of a person or a period can't hold a span of time, since that's two lines run together.
 - Lines end with LF or CR LF. Any other kind of line break within one is refused, even in a comment.
 - A period with tips is refused if nobody with a weight above 0 worked during it.

@@ -25,7 +25,7 @@ table Keyword | word: Str    | operands: Str               | is_setting: Bool {
 type Line { number: Int, keyword: Keyword, operands: List<Text> }
 type Role { name: Text, weight: Weight }
 
-// What has been read so far. The keys of the maps come from `unicode.name_key` or `person_key`.
+// What has been read so far. The keys of the maps come from `name_key`.
 type Draft {
   date: time.Date? = none,
   day_start: ClockTime? = none,
@@ -39,12 +39,12 @@ type Draft {
   total_cash: Amount = 0,
 }
 
-// A name that differs from one of `known_people` only in case or spacing is given that spelling,
-// or the first if there are several.
+// A name with the same key as one of `known_people` is given that spelling, or the first if there
+// are several.
 pub fn parse(text: Str, known_people: [Text] = []) -> Night {
   lines = split_lines(text)
   var draft = Draft {
-    spellings: Map.of(known_people.reversed(), person => (person_key(person), person)),
+    spellings: Map.of(known_people.reversed(), person => (name_key(person), person)),
   }
 
   // Settings are read first, since the other lines refer to them.
@@ -65,8 +65,11 @@ pub fn parse(text: Str, known_people: [Text] = []) -> Night {
   }
 }
 
-// `name_key` alone would tell a no-break space from an ordinary one.
-fn person_key(name: Str) -> Text { unicode.name_key(unicode.words(name).join(" ")) }
+// Two names have the same key if they differ only in case, spacing or invisible characters.
+fn name_key(name: Str) -> Text {
+  visible = unicode.split_where(name, c => unicode.is_default_ignorable(c)).join("")
+  unicode.name_key(unicode.words(visible).join(" "))
+}
 
 fn missing(keyword: Keyword) -> Invalid {
   Invalid { line_number: none, message: "there's no {keyword.word} line" }
@@ -85,12 +88,13 @@ fn split_lines(text: Str) -> List<Line> {
       fail Invalid { line_number: number, message }
     }
 
-    words = line.cut('#').0.words().map(word => Text(word))
-    first = words.first() else continue
-    if words.any(word => word.char_list().any(c => c.is_unsafe_to_print())) {
+    content = line.cut('#').0
+    if content.words().any(word => word.char_list().any(c => c.is_unsafe_to_print())) {
       fail Invalid { line_number: number, message: "there's a control character in this line" }
     }
 
+    words = unicode.words(content).filter(word => name_key(word) != "").map(word => Text(word))
+    first = words.first() else continue
     keyword = Keyword.all.first_where(each => each.word.equals_no_case_ascii(first)) else {
       choices = Keyword.all.map(each => each.word).join(", ")
       fail Invalid { line_number: number, message: "'{first}' isn't one of {choices}" }
@@ -128,13 +132,13 @@ fn Draft.add(edit self, line: Line) {
 }
 
 fn Draft.add_role(edit self, name: Str, weight: Str) {
-  key = unicode.name_key(name)
+  key = name_key(name)
   if @roles.has(key) { fail repeated("the role {name}") }
   @roles[key] = Role { name, weight: fields.weight(weight) }
 }
 
 fn Draft.add_period(edit self, name: Str, span: Str, tips: Str) {
-  key = unicode.name_key(name)
+  key = name_key(name)
   if @periods.has(key) { fail repeated("the period {name}") }
   period = Period {
     name,
@@ -149,9 +153,9 @@ fn Draft.add_period(edit self, name: Str, span: Str, tips: Str) {
 
 fn Draft.add_shift(edit self, name: Str, role_name: Str, span_text: Str) {
   span = fields.span(span_text, @day_start else default_day_start)
-  role = @roles.get(unicode.name_key(role_name))
+  role = @roles.get(name_key(role_name))
     else fail Mistake { message: "there's no role line for '{role_name}'" }
-  person = copy @spellings.get_or_insert(person_key(name), name)
+  person = copy @spellings.get_or_insert(name_key(name), name)
   if @shifts.any(other => other.person == person and other.span.shared_minutes(span) > 0) {
     fail Mistake { message: "{person} already has a shift during {span_text}" }
   }
