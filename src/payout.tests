@@ -43,3 +43,15 @@ test is_allowed {
   -12, 10, 0.01, 5 => false
   -20, 10, 0, 5    => true
 }
+
+test "a tie between people who are off goes to each in turn" {
+  balances: Map<Text, Money> = Map.of_pairs([("Cy", 10), ("Ana", 10), ("Ben", 10)])
+  var winners = List<Text>()
+  for day in 1..=3 {
+    for payee in settle(night_file.parse("date 2027-01-0{day}\ndrawer 10 x 1"), balances).payees {
+      if payee.paid > 0 { winners.push(payee.person) }
+    }
+  }
+
+  expect winners.sorted() == ["Ana", "Ben", "Cy"]
+}

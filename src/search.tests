@@ -110,3 +110,7 @@ test "large notes are spread around when the amounts allow it" {
   found = fill([50, 10], [2, 20], [target(108, 5), target(108, 5)])
   expect found.packing.envelopes == [[1, 6], [1, 6]]
 }
+
+test "a tie for a scarce note goes to the first in the order" {
+  expect paid([100, 20], [1, 3], [74, 74, 18], 50) == [100, 60, 0]
+}
