@@ -1,3 +1,4 @@
+import ./brute_force { Problem }
 import ./night_file
 
 // Ana and Ben each earn 10.00, and the drawer has plenty of ones.
@@ -54,4 +55,45 @@ test "a tie between people who are off goes to each in turn" {
   }
 
   expect winners.sorted() == ["Ana", "Ben", "Cy"]
+}
+
+// With only two amounts that can be owed, most nights have a tie.
+data Member { is_working: Bool, is_owed_double: Bool }
+type Owed = Int where 1 <= it <= 90
+type Day = Int where 1 <= it <= 31
+
+test "of two people who are due the same, the first in the day's order never gets less" (
+  staff: [Member; 4],
+  owed: Owed,
+  day: Day,
+  drawer: Problem,
+) {
+  var text = "date 2027-01-{day.zero_pad(2)}\nrole server 1\n"
+  for kind, value in drawer.values() {
+    text.add("drawer {Money.units(value)} x {drawer.pieces[kind]}\n")
+  }
+
+  var balances = Map<Text, Money>(), working = List<Text>(), off = List<Text>()
+  for at, name in ["Cy", "Ana", "Di", "Ben"] {
+    balances[name] = Money.units(if staff[at].is_owed_double { 2 * owed } else { owed })
+    if staff[at].is_working { working.push(name) } else { off.push(name) }
+  }
+
+  for name in working { text.add("shift {name} server 17:00-23:00\n") }
+  night = night_file.parse(text)
+  settled = settle(night, balances, search.default_steps / 1000)
+  paid = Map.of(settled.payees, payee => (payee.person, payee.paid))
+
+  var order = List<Text>()
+  for names in [working.sorted(), off.sorted()] {
+    for at in 0..names.size {
+      order.push(names[(night.date.day_number() + at) % names.size])
+    }
+  }
+
+  for at, first in order {
+    for later in order[at + 1..] {
+      if balances[first] == balances[later] { expect paid[first] >= paid[later] }
+    }
+  }
 }

@@ -114,3 +114,8 @@ test "large notes are spread around when the amounts allow it" {
 test "a tie for a scarce note goes to the first in the order" {
   expect paid([100, 20], [1, 3], [74, 74, 18], 50) == [100, 60, 0]
 }
+
+test "people who are all due the same are paid in order" (problem: Problem, due: brute_force.Due) {
+  amounts = paid(problem.values(), problem.counts(), [due; 3], problem.max_over)
+  expect amounts.reversed().is_sorted()
+}
