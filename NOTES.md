@@ -25,8 +25,9 @@
 
 ## Other rules
 
-- Ties, for an odd cent or a scarce note, follow an order of names that starts one person further
-  on each day.
+- Ties follow an order of names that starts one person further on each day, with those who worked
+  before those who are off. The first gets the odd cent, and of two who are due the same, never gets
+  less. Between other fills that are equally close, the search keeps the first that it finds.
 - Names that differ only in case, spacing or invisible characters are one person, shown as first
   spelled in the ledger. Any other difference makes a new person. Periods and roles match in the
   same way, and a no-break space counts as a space anywhere in the file.

@@ -35,27 +35,27 @@ pub fn Span.shared_minutes(self, other: Span) -> Minute {
   max(min(@end, other.end) - max(@start, other.start), 0)
 }
 
-// Returns everyone who worked, once each, in the order that breaks ties. That's by name, starting
-// one person further on each day, so that the odd cent doesn't always go to the same one.
+// Returns everyone who worked, once each, in the order that breaks ties.
 pub fn Night.crew(self) -> List<Text> {
   claim every shift in @shifts { result.has(shift.person) }
   claim every person in result { result.count(each => each == person) == 1 }
 
   var names = List<Text>()
   for shift in @shifts { _ = names.push_unique(shift.person) }
-  names.sort()
-  if names.is_empty() { return names }
-  first = @date.day_number().floor_mod(names.size)
-  rotated(names, first)
+  @in_turn(names)
 }
 
-fn rotated(names: [Text], first: Int) -> List<Text> {
-  require 0 <= first <= names.size
+// Ties are broken by name, starting one person further on each day, so that the odd cent or the
+// scarce note doesn't always go to the same one.
+pub fn Night.in_turn(self, names: [Text]) -> List<Text> {
   claim every person: Text {
     result.count(each => each == person) == names.count(each => each == person)
   }
 
   claim every person: Text { result.has(person) == names.has(person) }
 
-  names[first..] + names[..first]
+  if names.is_empty() { return [] }
+  sorted = names.sorted()
+  first = @date.day_number().floor_mod(sorted.size)
+  sorted[first..] + sorted[..first]
 }

@@ -136,10 +136,16 @@ fn people_to_pay(night: Night, balances: Map<Text, Money>) -> List<Text> {
   claim every person, balance in balances { balance <= 0 or result.has(person) }
   claim every person in result { result.count(each => each == person) == 1 }
 
-  var people = night.crew()
+  crew = night.crew()
+  var off = List<Text>()
   for person, balance in balances {
-    if balance > 0 { _ = people.push_unique(person) }
+    invariant every other in off {
+      not crew.has(other) and off.count(each => each == other) == 1
+    }
+
+    if balance > 0 and not crew.has(person) { _ = off.push_unique(person) }
   }
 
-  people
+  prove every person, balance in balances { balance <= 0 or crew.has(person) or off.has(person) }
+  crew + night.in_turn(off)
 }

@@ -31,6 +31,22 @@ pub fn target(due: Int, max_over: Int) -> Target {
 }
 
 pub fn fill(values: [Int], counts: [Int], targets: [Target], steps: Int = default_steps) -> Found {
+  var found = closest(values, counts, targets, steps)
+  break_ties(edit found.packing, targets)
+  found
+}
+
+// People with the same target can swap envelopes at no cost, so the first of them get the fullest.
+fn break_ties(edit filled: Packing, targets: [Target]) {
+  everyone = List.filled_by(targets.size, person => person)
+  for _, tied in everyone.group_by(person => targets[person]) {
+    fullest_first =
+      tied.sorted_by(person => -filled.paid(person)).map(person => filled.envelopes[person])
+    for at, person in tied { filled.envelopes[person] = fullest_first[at] }
+  }
+}
+
+fn closest(values: [Int], counts: [Int], targets: [Target], steps: Int) -> Found {
   dealt = packing.deal(values, counts, targets.map(each => each.due))
   ideal = cost.lower_bound(values, counts, targets)
   if cost.of(dealt, targets) == ideal { return Found { packing: dealt, is_best: true } }
