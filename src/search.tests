@@ -38,6 +38,7 @@ test "a search that's cut short keeps the rules, and doesn't boast" (
   problem: Problem,
   steps: Steps,
 ) {
+  set_time_limit(120s)
   found = fill(problem.values(), problem.counts(), problem.targets(), steps)
   found_cost = problem.cost_of(found.packing) else panic("the packing breaks a rule")
   expect not found.is_best or found_cost == problem.lowest_cost()
