@@ -72,7 +72,7 @@ Proved, for any night once it has been read:
   someone who isn't on the sheet stays as it was.
 - The ledger never has a date twice, and closing a night doesn't change an earlier one.
 - The ledger's JSON reads back as just the nights that were written. Only `close` and `undo` change
-  a file, each by one update.
+  a file, each by one update, and neither succeeds unless that update did.
 
 The proofs start from the night as it was read, and end before its numbers are put into text. They
 cover the runs that finish, and don't rule out the program stopping on an error of its own.

@@ -118,6 +118,9 @@ fn run(options: Options) -> Text {
   claim never uses files except [files.read, io.update]
   claim io.update.calls.size <= if options.command is :close(_) | :undo(_) { 1 } else { 0 }
 
+  // Neither reports success unless that update succeeded.
+  claim if succeeds and options.command is :close(_) | :undo(_) { io.update returned _ }
+
   path: Path = if options.ledger is some(file) { file.path() } else { "tips-ledger.json" }
   match options.command {
     :example => example.utf8_lossy()
