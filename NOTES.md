@@ -9,6 +9,16 @@
   as the notes allow, and not in proportion. Someone who is due little may get nothing that night.
 - **Does someone who is off tonight get an envelope?** Yes, if they are owed money, so that a
   person who has left is still paid. If they were overpaid, that waits until they work again.
+- **Should there be a way to join two names, or to write off a balance?** There's none. A mistyped
+  name is a new person, and the sheet doesn't point that out. If a ledger has two spellings that now
+  count as one person, the first is used. The second is paid what it's owed in an envelope of its own,
+  but an overpayment to it is never taken back. Joining them would change what closed nights say.
+- **Is a shift from `day-starts` to `day-starts` a whole day?** It's read as one, as such a period
+  is. So with `day-starts 00:00`, someone whose absence is written 00:00-00:00 shares in every
+  period. It could be refused for shifts, which would rule out one of 24 hours.
+- **Should a date in the future be refused?** It isn't, since the program doesn't read the clock.
+  Closing 2072 in place of 2027 blocks every later night, until it's undone and closed again. Ties may
+  then fall differently from the envelopes that were handed out.
 
 ## Rules that must always hold
 

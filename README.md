@@ -88,8 +88,9 @@ Only tested:
 - That the search finds the closest fill, and is right when the sheet says that none comes closer.
   It's compared with trying every fill of small drawers, and with an exact model on nights of 10 to
   16 people and 10 or 12 kinds. Those drawers are ones that the model can solve: a few dozen small
-  pieces at most, and either plenty of the larger ones or just enough.
-- Reading the night file, matching names, who gets the odd cent, and printing the sheet. Every
+  pieces at most, and either plenty of the larger ones or just enough. The proofs alone would allow
+  every envelope to be left empty, and all that's due to be carried forward.
+- Reading the night file, matching names, who wins a tie, and printing the sheet. Every
   line of the sheets of generated nights, with up to 14 people, is audited to the cent.
 - That `close` saves and prints the night that it worked out, and that a night is saved whole or not
   at all, through crashes, power cuts and two runs at once.
