@@ -95,6 +95,31 @@ test "a night that can't be used is refused with the reason" with scenarios {
   })
 }
 
+const ana_alone = """
+  date 2027-01-08
+  role server 1.00
+  tips dinner 17:00-23:00 100.00
+  shift Ana server 17:00-23:00
+  drawer 10.00 x 10
+  """
+
+test "an absence that's written as a shift of no length isn't paid as a whole day" with scenarios {
+  with_tool(() => {
+    (span, setting) = each(("00:00-00:00", "day-starts 00:00"), ("05:00-05:00", ""))
+    write_file("night", "{ana_alone}\nshift Ben server {span}\n{setting}")
+    expect run_command("{each("plan", "close")} night")
+      == failure(1, "night:6: a shift can't start and end at the same time, as {span} does")
+    expect read_file("tips-ledger.json") is none
+  })
+}
+
+test "00:00-24:00 is a whole day's shift, in a day that starts at midnight" with scenarios {
+  with_tool(() => {
+    write_file("night", "{ana_alone}\nday-starts 00:00\nshift Ben server 00:00-24:00")
+    expect run_command("plan night").stdout.contains("Ben    360 x 1 server    360.00   50.00")
+  })
+}
+
 test "max-over 0 never overpays" with scenarios {
   with_tool(() => {
     write_file("night", friday + "\nmax-over 0")
