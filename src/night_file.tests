@@ -59,6 +59,38 @@ test "nobody works two shifts at once" {
     == "4: Ana already has a shift during 14:59-18:00"
 }
 
+// From 00:00 to 24:00.
+fn written(minute: Int) -> Text { "{(minute / 60).zero_pad(2)}:{(minute % 60).zero_pad(2)}" }
+
+fn minutes_until(from: Int, to: Int) -> Int {
+  if from <= to { to - from } else { to - from + 1440 }
+}
+
+test "a shift counts just the minutes between its times, and is refused if there are none" (
+  day_start: ClockTime,
+  other: ClockTime,
+) {
+  times = [0, 1440, day_start, (day_start + 1) % 1440, (day_start + 1439) % 1440, other]
+  for from in times {
+    for to in times {
+      lines = "day-starts {written(day_start)}\nshift Ben server {written(from)}-{written(to)}"
+      minutes = minutes_until(from, to)
+      if minutes > 0 and minutes_until(day_start, from) + minutes <= 1440 {
+        span = parse(start + lines + drawer).shifts[0].span
+        expect span.end - span.start == minutes
+      } else {
+        expect parse(start + lines + drawer) fails Invalid { line_number: 4, .. }
+      }
+    }
+  }
+}
+
+test "a period from day-starts to day-starts is the whole day" (day_start: ClockTime) {
+  clock = written(day_start)
+  expect parse("{start}day-starts {clock}\ntips jar {clock}-{clock} 5{drawer}").periods[0].span
+    == Span { start: day_start, end: day_start + 1440 }
+}
+
 test "nothing is given twice" {
   expect complaint("date 2027-01-09") == "3: the date is given twice"
   expect complaint("max-over 1\nmax-over 2") == "4: max-over is given twice"
