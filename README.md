@@ -43,6 +43,10 @@ Lines may come in any order, and `#` begins a comment.
 | `max-over 5.00` | Optional: how much more than is due an envelope may hold. This is the default. |
 | `day-starts 05:00` | Optional: earlier times than this are after midnight. This is the default. |
 
+A shift that starts and ends at the same written time is refused, so leave out someone who is off.
+Where the day starts at 00:00, a whole day's shift is `00:00-24:00`. A period may run from
+`day-starts` to `day-starts`.
+
 ## How it decides
 
 **Shares.** Your points for a period are the minutes you worked inside it times your role's weight,

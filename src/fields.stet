@@ -88,3 +88,14 @@ pub fn span(word: Str, day_start: ClockTime) -> Span {
 
   Span { start, end }
 }
+
+// A period from `day_start` to `day_start` is the whole day, but such a shift may mean a day off.
+pub fn shift_span(word: Str, day_start: ClockTime) -> Span {
+  hours = span(word, day_start)
+  (first, last) = word.cut('-')
+  if last == first {
+    fail Mistake { message: "a shift can't start and end at the same time, as {word} does" }
+  }
+
+  hours
+}

@@ -152,7 +152,7 @@ fn Draft.add_period(edit self, name: Str, span: Str, tips: Str) {
 }
 
 fn Draft.add_shift(edit self, name: Str, role_name: Str, span_text: Str) {
-  span = fields.span(span_text, @day_start else default_day_start)
+  span = fields.shift_span(span_text, @day_start else default_day_start)
   role = @roles.get(name_key(role_name))
     else fail Mistake { message: "there's no role line for '{role_name}'" }
   person = copy @spellings.get_or_insert(name_key(name), name)
