@@ -155,6 +155,37 @@ test "what's over on one night comes off the next, however the name is typed" wi
   })
 }
 
+// Everyone works all of dinner.
+fn dinner(date: Str, tips: Int, people: [Str], drawer: Str) -> Text {
+  shifts = people.map(person => "shift {person} server 17:00-23:00\n").join("")
+  "date {date}\nrole server 1\ntips dinner 17:00-23:00 {tips}\ndrawer {drawer}\n{shifts}"
+}
+
+fn close_text(night: Str) -> CommandResult {
+  write_file("night", night)
+  run_command("close night")
+}
+
+// This leaves each of them 4.00 over.
+const overpaid = dinner("2027-01-08", 192, ["O'Neil", "Mary-Jo"], "20 x 10")
+
+test "a curly apostrophe or a dash doesn't lose a balance" with scenarios {
+  with_tool(() => {
+    expect close_text(overpaid).exit_code == 0
+    printed =
+      close_text(dinner("2027-01-22", 90, ["O\u{2019}Neil", "Mary\u{2013}Jo"], "1 x 100")).stdout
+    expect printed.contains("Mary-Jo   45.00    -4.00  41.00  41.00     even  1x41")
+    expect printed.contains("O'Neil    45.00    -4.00  41.00  41.00     even  1x41")
+  })
+}
+
+test "a curly apostrophe doesn't get someone two shares" with scenarios {
+  with_tool(() => {
+    expect close_text(dinner("2027-01-23", 90, ["O'Neil", "O\u{2019}Neil"], "1 x 100"))
+      == failure(1, "night:6: O'Neil already has a shift during 17:00-23:00")
+  })
+}
+
 test "show prints a sheet as it was, and balances lists those who aren't even" with scenarios {
   with_tool(() => {
     expect run_command(each("show", "balances"))
