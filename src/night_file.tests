@@ -229,3 +229,49 @@ test "no invisible character makes another person, period or role" {
     expect complaint("role ho{unseen}st 1\nrole host 2") == "4: the role host is given twice"
   }
 }
+
+// Each string holds characters that count as one. The last four are near misses.
+const alike = [
+  "'\u{2018}\u{2019}\u{2bc}",
+  "-\u{2010}\u{2011}\u{2012}\u{2013}\u{2014}",
+  "`",
+  "\u{2bb}",
+  "\u{2015}",
+  "\u{201a}",
+]
+
+// Returns whether they are one person in a night, one in the ledger, one period and one role.
+fn are_matched(first: Str, second: Str) -> [Bool; 4] {
+  shift = "shift {second} server 11:00-15:00"
+  [
+    parse("{start}shift {first} server 17:00-23:00\n{shift}{drawer}").crew() == [first],
+    parse(start + shift + drawer, [first]).crew() == [first],
+    complaint("tips {first} 11:00-15:00 5\ntips {second} 11:00-15:00 5").ends_with("given twice"),
+    complaint("role {first} 1\nshift Ana {second} 11:00-15:00") == "accepted",
+  ]
+}
+
+test "no kind of apostrophe or hyphen makes another person, period or role, and other marks do" {
+  (kind, other_kind) = (each(alike), each(alike))
+  for mark in kind.chars {
+    name = "{mark}Jo{mark}Zoë{mark}"
+    expect are_matched(name, "JoZoë") == [false; 4]
+    for other in other_kind.chars {
+      expect are_matched(name, "{other}JO{other}ZOË{other}") == [kind == other_kind; 4]
+    }
+  }
+}
+
+test "a letter that has its own apostrophe matches the two typed apart" {
+  for mark in alike[0].chars {
+    expect are_matched("O\u{149}eil", "O{mark}Neil") == [true; 4]
+  }
+}
+
+test "a dotless i still makes another name" { expect are_matched("IŞIK", "Işık") == [false; 4] }
+
+test "of two apostrophes that a ledger already has for one person, the first is used" {
+  (first, second) = each(("O'Neil", "O\u{2019}Neil"), ("O\u{2019}Neil", "O'Neil"))
+  text = "{start}shift {each(first, second)} server 11:00-15:00{drawer}"
+  expect parse(text, [first, second]).crew() == [first]
+}
