@@ -17,7 +17,8 @@ None.
 7. No envelope holds more than `max-over` above what's due. Someone who is due nothing, or less,
    gets an empty envelope and is never asked for cash back.
 8. Nobody gets a share from a shift that starts and ends at the same written time.
-9. The kind of apostrophe or hyphen in a name never makes a second person.
+9. The kind of apostrophe or hyphen in a name never makes a second person. A ledger that already has
+   both spellings follows the rule below.
 10. The sheet's lines about a late date and new names never change anyone's share, envelope or
     balance.
 
@@ -32,9 +33,7 @@ None.
 - Ties follow an order of names that starts one person further on each day, with those who worked
   before those who are off. The first gets the odd cent, and of two who are due the same, never gets
   less. Between other fills that are equally close, the search keeps the first that it finds.
-- Names that differ only in case, spacing or invisible characters are one person, shown as first
-  spelled in the ledger. Any other difference makes a new person. Periods and roles match in the
-  same way, and a no-break space counts as a space anywhere in the file.
+- A no-break space counts as a space anywhere in the file.
 - If a ledger already has two spellings of one person, the first is used. The second is paid what
   it's owed in an envelope of its own, and an overpayment to it is never taken back.
 - Someone with a shift is new to the ledger if no closed night has them, even if they earn nothing

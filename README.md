@@ -47,6 +47,11 @@ A shift that starts and ends at the same written time is refused, so leave out s
 Where the day starts at 00:00, a whole day's shift is `00:00-24:00`. A period may run from
 `day-starts` to `day-starts`.
 
+Names that differ only in case, spacing, invisible characters, or the kind of apostrophe (`'`, U+2018,
+U+2019, U+02BC) or hyphen (`-`, U+2010 to U+2014) are one person, shown as first spelled in the
+ledger. Any other difference, such as ONeil for O'Neil or IŞIK for Işık, makes a new person. Periods
+and roles match in the same way.
+
 ## How it decides
 
 **Shares.** Your points for a period are the minutes you worked inside it times your role's weight,

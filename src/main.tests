@@ -186,6 +186,22 @@ test "a curly apostrophe doesn't get someone two shares" with scenarios {
   })
 }
 
+test "a ledger's second spelling of a name is still paid what it's owed" with scenarios {
+  with_tool(() => {
+    entries = `{"person":"O'Neil","earned":"6.00","paid":"10.00"},`
+      + `{"person":"O’Neil","earned":"13.00","paid":"10.00"}`
+    write_file(
+      "tips-ledger.json",
+      `{"nights":[{"date":"2027-01-08","sheet":["As printed"],"entries":[` + entries + `]}]}`,
+    )
+
+    printed = close_text(dinner("2027-01-09", 45, ["O\u{2019}Neil"], "1 x 100")).stdout
+    expect printed.contains("O'Neil   45.00    -4.00  41.00  41.00     even  1x41")
+    expect printed.contains("O’Neil    0.00     3.00   3.00   3.00     even  1x3")
+    expect run_command("show 2027-01-08").stdout == "As printed\n"
+  })
+}
+
 test "show prints a sheet as it was, and balances lists those who aren't even" with scenarios {
   with_tool(() => {
     expect run_command(each("show", "balances"))

@@ -65,10 +65,24 @@ pub fn parse(text: Str, known_people: [Text] = []) -> Night {
   }
 }
 
-// Two names have the same key if they differ only in case, spacing or invisible characters.
+// Two names have the same key if they differ only in case, spacing, invisible characters, or the
+// kind of apostrophe or hyphen.
 fn name_key(name: Str) -> Text {
   visible = unicode.split_where(name, c => unicode.is_default_ignorable(c)).join("")
-  unicode.name_key(unicode.words(visible).join(" "))
+  caseless = unicode.name_key(unicode.words(visible).join(" "))
+
+  // This comes last, since folding the case of U+0149 makes an apostrophe.
+  var key = ""
+  for c in caseless.chars { key.push_char(plain_mark(c)) }
+  key
+}
+
+fn plain_mark(c: Char) -> Char {
+  match c {
+    '\u{2018}' | '\u{2019}' | '\u{2bc}' => '\''
+    '\u{2010}'..='\u{2014}' => '-'
+    else => c
+  }
 }
 
 fn missing(keyword: Keyword) -> Invalid {
