@@ -26,6 +26,14 @@ The sheet shows each period's arithmetic, what stays in the drawer, and the enve
       Mary Ann  164.27     0.00  164.27  164.25  0.02 short  20x8 + 1x4 + 0.25x1
       Total     881.85     0.00  881.85  881.80  0.05 short
 
+Read the top of the sheet before you hand out the envelopes, since it points out likely slips:
+
+    Balances are brought forward from 2027-01-22.
+    New to the ledger: ana, ONeil.
+
+"New to the ledger" lists those with a shift tonight who are in no closed night. The ledger's first
+night has no such line.
+
 The exit code is 1 if the night or the request is refused, 2 for a wrong command line or a file
 that can't be read or saved, and 3 if the command was carried out but its output was lost.
 

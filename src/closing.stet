@@ -1,7 +1,7 @@
 // Closes a night: from the text of its file to a new page in the ledger.
 import time
 import ./ledger { ClosedNight, Entry, Ledger, owed_cents, unpaid_cents }
-import ./money { Amount }
+import ./money { Amount, Money }
 import ./night { Night }
 import ./night_file
 import ./payout { Payee, Payout }
@@ -31,7 +31,7 @@ pub fn close(edit book: Ledger, night_text: Str, search_steps: Int = search.defa
     closed = book.nights[book.nights.size - 1]
     closed.date == night.date
       and are_recorded(settled.payees, closed.entries)
-      and closed.sheet == sheet_lines(night, settled, (old book).last_date())
+      and closed.sheet == sheet_lines(night, settled, (old book).last_date(), (old book).balances())
       and is_carried_forward(settled.payees, (old book).nights, book.nights)
   }
 
@@ -57,7 +57,7 @@ pub fn close(edit book: Ledger, night_text: Str, search_steps: Int = search.defa
   book.record(ClosedNight {
     date: night.date,
     entries: settled.payees.map(payee => entry_for(payee)),
-    sheet: sheet_lines(night, settled, book.last_date()),
+    sheet: sheet_lines(night, settled, book.last_date(), balances),
   })
 
   proof recording_carries_forward(settled.payees, (old book).nights, book.nights)
@@ -83,8 +83,13 @@ spec fn is_carried_forward(payees: [Payee], before: [ClosedNight], after: [Close
     })
 }
 
-fn sheet_lines(night: Night, settled: Payout, previous: time.Date?) -> List<Text> {
-  sheet.render(night, settled, previous).lines().map(line => Text(line))
+fn sheet_lines(
+  night: Night,
+  settled: Payout,
+  previous: time.Date?,
+  balances: Map<Text, Money>,
+) -> List<Text> {
+  sheet.render(night, settled, previous, balances).lines().map(line => Text(line))
 }
 
 fn entry_for(payee: Payee) -> Entry {

@@ -261,17 +261,30 @@ fn audit_verdict(edit reader: Reader, entered: Entered, rows: [Row], opening: In
   if gap > 0 { :short_drawer } else if says_closest { :closest } else { :closest_found }
 }
 
-fn audit_sheet(lines: [Text], entered: Entered, edit memory: Memory) -> Ending {
-  var reader = Reader { lines }
+fn audit_heading(edit reader: Reader, entered: Entered, memory: Memory) {
   expect reader.next() == "Tips for {date_text(entered.day)}"
-  expect reader.next()
-    == if memory.last_day is some(day) {
-      "Balances are brought forward from {date_text(day)}."
-    } else {
-      "This is the first night in the ledger."
+  if memory.last_day is some(day) {
+    expect reader.next() == "Balances are brought forward from {date_text(day)}."
+    var unknown = List<Text>()
+    for person, name in names {
+      if entered.work.any(work => work.person == person) and not memory.owed.has(person) {
+        unknown.push(name)
+      }
     }
 
+    if not unknown.is_empty() {
+      expect reader.next() == "New to the ledger: {unknown.join(", ")}."
+    }
+  } else {
+    expect reader.next() == "This is the first night in the ledger."
+  }
+
   expect reader.next() == ""
+}
+
+fn audit_sheet(lines: [Text], entered: Entered, edit memory: Memory) -> Ending {
+  var reader = Reader { lines }
+  audit_heading(edit reader, entered, memory)
   memory.last_day = entered.day
 
   var earned = List.filled(names.size, 0), left = copy entered.drawer.counts

@@ -202,6 +202,33 @@ test "a ledger's second spelling of a name is still paid what it's owed" with sc
   })
 }
 
+// The lines under the one that says where the balances come from.
+fn warnings(result: CommandResult) -> Text {
+  result.stdout.cut_text("\n\n").0.lines()[2..].join("\n")
+}
+
+test "plan, close and show list each new name once, in the envelopes' order" with scenarios {
+  with_tool(() => {
+    expect warnings(close_text(overpaid)) == ""
+    night = dinner("2027-01-09", 90, ["ONeil", "Mary\u{2013}Jo"], "10 x 9")
+    write_file("night", night + "shift ana server 17:00-20:00\nshift ANA server 20:00-23:00")
+    for command in ["plan night", "close night", "show"] {
+      expect warnings(run_command(command)) == "New to the ledger: ana, ONeil."
+    }
+  })
+}
+
+test "someone who is even or was off isn't new, unless their only night was undone" with scenarios {
+  with_tool(() => {
+    expect close_text(dinner("2027-01-08", 10, ["Ana"], "10 x 1")).exit_code == 0
+    expect close_text(dinner("2027-01-09", 10, ["Ben"], "10 x 1")).exit_code == 0
+    expect close_text(dinner("2027-01-10", 10, ["Cy"], "10 x 1")).exit_code == 0
+    expect run_command("undo 2027-01-10").exit_code == 0
+    expect warnings(close_text(dinner("2027-01-10", 30, ["Ana", "Ben", "Cy"], "10 x 3")))
+      == "New to the ledger: Cy."
+  })
+}
+
 test "show prints a sheet as it was, and balances lists those who aren't even" with scenarios {
   with_tool(() => {
     expect run_command(each("show", "balances"))

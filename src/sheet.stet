@@ -9,15 +9,14 @@ import ./night { Night, Period, Shift }
 import ./payout { Payee, Payout }
 import ./shares { Split }
 
-pub fn render(night: Night, payout: Payout, previous: time.Date?) -> Text {
-  // This shows at a glance if the wrong ledger is in use, or a night was never closed.
-  origin = if previous is some(date) {
-    "Balances are brought forward from {date}."
-  } else {
-    "This is the first night in the ledger."
-  }
-
-  var sections: List<Text> = ["Tips for {payout.date}\n{origin}\n"]
+// `previous` and `balances` are the ledger's, from before this night.
+pub fn render(
+  night: Night,
+  payout: Payout,
+  previous: time.Date?,
+  balances: Map<Text, Money>,
+) -> Text {
+  var sections: List<Text> = ["Tips for {payout.date}\n{origin(night, previous, balances)}"]
   for split in payout.splits.sorted_by(split => split.period.span.start) {
     sections.push(period_section(split, night.shifts))
   }
@@ -42,6 +41,21 @@ pub fn render_balances(date: time.Date, balances: Map<Text, Money>) -> Text {
 // The lines may come from a ledger that someone has edited.
 pub fn reprint(lines: [Text]) -> Text {
   lines.map(line => printf.replace_control_chars(line) + "\n").join("")
+}
+
+// Shows at a glance if the wrong ledger is in use, a night was never closed, or a name is mistyped.
+fn origin(night: Night, previous: time.Date?, balances: Map<Text, Money>) -> Text {
+  last = previous else return "This is the first night in the ledger.\n"
+  var text = "Balances are brought forward from {last}.\n"
+  names = newcomers(night, balances)
+  if not names.is_empty() { text.add("New to the ledger: {names.join(", ")}.\n") }
+  text
+}
+
+fn newcomers(night: Night, balances: Map<Text, Money>) -> List<Text> {
+  night.crew()
+    .filter(person => not balances.has(person))
+    .sorted_by(person => unicode.name_key(person))
 }
 
 fn section(title: Str, rows: [List<Text>], alignments: [unicode.Align]) -> Text {
