@@ -29,7 +29,11 @@ The sheet shows each period's arithmetic, what stays in the drawer, and the enve
 Read the top of the sheet before you hand out the envelopes, since it points out likely slips:
 
     Balances are brought forward from 2027-01-22.
+    Check the date: this night is 15 days after that one.
     New to the ledger: ana, ONeil.
+
+"Check the date" appears when the night is more than 14 days after the last one closed. This is the
+only check on a date that's too late, so the ledger's first night has none.
 
 "New to the ledger" lists those with a shift tonight who are in no closed night. The ledger's first
 night has no such line.

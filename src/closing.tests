@@ -62,7 +62,10 @@ fn clock(minute: Int) -> Text {
   "{(minute / 60 % 24).zero_pad(2)}:{(minute % 60).zero_pad(2)}"
 }
 
-fn date_text(day: Int) -> Text { "2027-01-{day.zero_pad(2)}" }
+fn date_text(day: Int) -> Text {
+  if day <= 31 { "2027-01-{day.zero_pad(2)}" } else { "2027-02-{(day - 31).zero_pad(2)}" }
+}
+
 fn cents(word: Str) -> Int { (Money.read(word) else panic("expected an amount")).units }
 
 fn standing(owed: Int) -> Text {
@@ -265,6 +268,11 @@ fn audit_heading(edit reader: Reader, entered: Entered, memory: Memory) {
   expect reader.next() == "Tips for {date_text(entered.day)}"
   if memory.last_day is some(day) {
     expect reader.next() == "Balances are brought forward from {date_text(day)}."
+    gap = entered.day - day
+    if gap >= 15 {
+      expect reader.next() == "Check the date: this night is {gap} days after that one."
+    }
+
     var unknown = List<Text>()
     for person, name in names {
       if entered.work.any(work => work.person == person) and not memory.owed.has(person) {
@@ -317,7 +325,7 @@ type Staff = Int where 1 <= it <= names.size
 // The search gets a small part of its usual work, which is quicker and often cuts it short.
 fn audit_five_nights(seed: Int, staff: Staff) -> List<Ending> {
   var rng = random.new(seed), book = Ledger(), memory = Memory {}, endings = List<Ending>()
-  for day in 1..=5 {
+  for day in [1, 2, 3, 17, 32] {
     entered = draw_entered(edit rng, day, staff, memory)
     text = entered.text(edit rng, memory)
     if entered.pools.any(pool => pool.tips > 0 and points(entered.work, pool) == 0) {

@@ -229,6 +229,40 @@ test "someone who is even or was off isn't new, unless their only night was undo
   })
 }
 
+test "a night more than 14 days after the last is closed, with a warning" with scenarios {
+  with_tool(() => {
+    (last, date, expected) = each(
+      ("2027-01-08", "2027-01-22", ""),
+      ("2027-02-15", "2027-03-01", ""),
+      ("2027-12-31", "2028-01-01", ""),
+      ("2028-02-15", "2028-03-01", "Check the date: this night is 15 days after that one."),
+      ("2027-01-08", "2072-01-09", "Check the date: this night is 16437 days after that one."),
+    )
+
+    expect warnings(close_text(dinner(last, 10, ["Ana"], "10 x 1"))) == ""
+    expect warnings(close_text(dinner(date, 10, ["Ana"], "10 x 1"))) == expected
+    expect warnings(run_command("show {date}")) == expected
+  })
+}
+
+test "plan, close and show put the date's warning above the new names" with scenarios {
+  with_tool(() => {
+    expect close_text(overpaid).exit_code == 0
+    expect warnings(close_text(dinner("2027-01-22", 90, ["O'Neil", "Mary-Jo"], "1 x 100"))) == ""
+    write_file("night", dinner("2027-02-06", 90, ["ONeil", "Mary-Jo", "ana"], "10 x 9"))
+    for command in ["plan night", "close night", "show 2027-02-06"] {
+      expect run_command(command).stdout.starts_with("""
+        Tips for 2027-02-06
+        Balances are brought forward from 2027-01-22.
+        Check the date: this night is 15 days after that one.
+        New to the ledger: ana, ONeil.
+
+        dinner, 17:00-23:00: 90.00 in tips
+        """)
+    }
+  })
+}
+
 test "show prints a sheet as it was, and balances lists those who aren't even" with scenarios {
   with_tool(() => {
     expect run_command(each("show", "balances"))

@@ -9,6 +9,9 @@ import ./night { Night, Period, Shift }
 import ./payout { Payee, Payout }
 import ./shares { Split }
 
+// A longer gap since the last night is pointed out, since it may be a mistyped date.
+const usual_gap_days = 14
+
 // `previous` and `balances` are the ledger's, from before this night.
 pub fn render(
   night: Night,
@@ -43,10 +46,16 @@ pub fn reprint(lines: [Text]) -> Text {
   lines.map(line => printf.replace_control_chars(line) + "\n").join("")
 }
 
-// Shows at a glance if the wrong ledger is in use, a night was never closed, or a name is mistyped.
+// Shows at a glance if the wrong ledger is in use, a night was never closed, or a date or a name is
+// mistyped.
 fn origin(night: Night, previous: time.Date?, balances: Map<Text, Money>) -> Text {
   last = previous else return "This is the first night in the ledger.\n"
   var text = "Balances are brought forward from {last}.\n"
+  days = night.date.day_number() - last.day_number()
+  if days > usual_gap_days {
+    text.add("Check the date: this night is {days} days after that one.\n")
+  }
+
   names = newcomers(night, balances)
   if not names.is_empty() { text.add("New to the ledger: {names.join(", ")}.\n") }
   text
