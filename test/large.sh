@@ -16,9 +16,9 @@ close() {
 }
 
 # The largest amounts, weights and counts.
-close 'print "role owner 1000000\ntips all 05:00-05:00 1000000000\nmax-over 1000000000"
-  print "shift Ana owner 05:00-05:00\nshift Ben owner 05:00-04:59\nshift Cy server 12:00-12:01"
-  print "drawer 0.01 x 100000000000"'
+close 'print "role owner 1000000\ntips all 00:00-00:00 1000000000\nmax-over 1000000000"
+  print "shift Ana owner 00:00-24:00\nshift Ben owner 00:00-23:59\nshift Cy server 12:00-12:01"
+  print "day-starts 00:00\ndrawer 0.01 x 100000000000"'
 grep -q '^ *Total .* even$' sheet
 
 # Two thousand kinds of coin, which is as deep as the search goes.
