@@ -91,6 +91,7 @@ Proved, for any night once it has been read:
 - Closing records the date, earnings and payments of the same payout that the sheet is made from.
   What you carry from it is your new balance, and what you bring to the next night. The balance of
   someone who isn't on the sheet stays as it was.
+- The list of new names has just those who have a shift and are in no closed night, once each.
 - The ledger never has a date twice, and closing a night doesn't change an earlier one.
 - The ledger's JSON reads back as just the nights that were written. Only `close` and `undo` change
   a file, each by one update, and neither succeeds unless that update did.
@@ -113,6 +114,8 @@ Only tested:
   every envelope to be left empty, and all that's due to be carried forward.
 - Reading the night file, matching names, who wins a tie, and printing the sheet. Every
   line of the sheets of generated nights, with up to 14 people, is audited to the cent.
+- That a shift with the same start and end is refused, when the sheet warns of a date or of new
+  names, and the order of those names.
 - That `close` saves and prints the night that it worked out, and that a night is saved whole or not
   at all, through crashes, power cuts and two runs at once.
 - That a valid night runs to the end, even with the largest amounts or 2,000 people.

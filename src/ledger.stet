@@ -58,11 +58,17 @@ pub spec fn owed_cents(nights: [ClosedNight], person: Text) -> Int {
   nights.sum(night => unpaid_cents(night.entries, person))
 }
 
+spec fn is_in_ledger(nights: [ClosedNight], person: Text) -> Bool {
+  nights.any(night => night.entries.any(entry => entry.person == person))
+}
+
 // Returns a balance for everyone in the ledger, even if it's 0.
 pub fn Ledger.balances(self) -> Map<Text, Money> {
   claim every person: Text {
     (result.get(person) else 0).units == owed_cents(@nights, person)
   }
+
+  claim every person: Text { result.has(person) == is_in_ledger(@nights, person) }
 
   var balances = Map<Text, Money>()
   for night in @nights { add_entries(edit balances, night.entries) }
@@ -73,6 +79,11 @@ fn add_entries(edit balances: Map<Text, Money>, entries: [Entry]) {
   claim every person: Text {
     (balances.get(person) else 0).units
       == ((old balances).get(person) else 0).units + unpaid_cents(entries, person)
+  }
+
+  claim every person: Text {
+    balances.has(person)
+      == ((old balances).has(person) or entries.any(entry => entry.person == person))
   }
 
   for entry in entries {

@@ -38,6 +38,7 @@ pub fn Span.shared_minutes(self, other: Span) -> Minute {
 // Returns everyone who worked, once each, in the order that breaks ties.
 pub fn Night.crew(self) -> List<Text> {
   claim every shift in @shifts { result.has(shift.person) }
+  claim every person in result { @shifts.any(shift => shift.person == person) }
   claim every person in result { result.count(each => each == person) == 1 }
 
   var names = List<Text>()

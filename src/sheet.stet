@@ -62,6 +62,13 @@ fn origin(night: Night, previous: time.Date?, balances: Map<Text, Money>) -> Tex
 }
 
 fn newcomers(night: Night, balances: Map<Text, Money>) -> List<Text> {
+  claim every person: Text {
+    result.has(person)
+      == (night.shifts.any(shift => shift.person == person) and not balances.has(person))
+  }
+
+  claim every person in result { result.count(each => each == person) == 1 }
+
   night.crew()
     .filter(person => not balances.has(person))
     .sorted_by(person => unicode.name_key(person))

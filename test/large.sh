@@ -29,6 +29,7 @@ close 'print "tips all 11:00-23:00 19999.99\nshift Ana server 11:00-23:00"
 close 'for (i = 0; i < 100; i++) printf "tips p%d 12:00-22:00 %.2f\n", i, 3000 + i * 1.37
   for (i = 0; i < 2000; i++) printf "shift P%d server 11:00-%d:%02d\n", i, 13 + i % 9, i % 60
   print "drawer 50 x 999\ndrawer 20 x 13000\ndrawer 5 x 900\ndrawer 1 x 700\ndrawer 0.25 x 300"'
+[ "$(grep '^New to the ledger: P0, P1, P10, ' sheet | tr , '\n' | wc -l)" -eq 2000 ]
 
 "$PROGRAM" balances > balances
 grep -q '^Balances after 2027-01-13$' balances
