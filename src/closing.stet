@@ -4,17 +4,16 @@ import ./ledger { ClosedNight, Entry, Ledger, owed_cents, unpaid_cents }
 import ./money { Amount, Money }
 import ./night { Night }
 import ./night_file
-import ./payout { Payee, Payout }
+import ./payout { Payee, Payout, has_sharers }
 import ./search
-import ./shares { can_be_shared }
+import ./shares
 import ./sheet
 
 pub fn close(edit book: Ledger, night_text: Str, search_steps: Int = search.default_steps) {
   // A night that can be read is accepted if it's the latest and its tips have someone to go to.
   claim if night_file.parse(night_text, (old book).balances().keys()) returns night {
     succeeds
-      == ((every closed in (old book).nights { closed.date < night.date })
-        and (every period in night.periods { can_be_shared(period, night.shifts) }))
+      == ((every closed in (old book).nights { closed.date < night.date }) and has_sharers(night))
   }
 
   // Closing adds one night, and never changes an earlier one.
@@ -66,7 +65,10 @@ pub fn close(edit book: Ledger, night_text: Str, search_steps: Int = search.defa
 spec fn are_recorded(payees: [Payee], entries: [Entry]) -> Bool {
   entries.size == payees.size and every at, payee in payees {
     entry = entries[at]
-    entry.person == payee.person and entry.earned == payee.earned and entry.paid == payee.paid
+    entry.person == payee.person
+      and entry.earned == payee.earned
+      and entry.paid == payee.paid
+      and entry.card == payee.card
   }
 }
 
@@ -97,6 +99,7 @@ fn entry_for(payee: Payee) -> Entry {
     person: payee.person,
     earned: Amount.of(payee.earned) else panic("nobody earns more than the night's tips"),
     paid: Amount.of(payee.paid) else panic("nobody is paid more than the drawer holds"),
+    card: Amount.of(payee.card) else panic("nobody earns more than the night's tips"),
   }
 }
 

@@ -19,11 +19,13 @@ table Role | weight_text: Str | hundredths: Int {
 
 // Times are in minutes since the night's first midnight, and amounts are in cents.
 data Work { person: Int, role: Role, start: Int, end: Int }
-data Pool { name: Text, start: Int, end: Int, tips: Int }
+data Pool { name: Text, start: Int, end: Int, tips: Int, card: Int? }
 data Entered { day: Int, work: List<Work>, pools: List<Pool>, drawer: Drawer, max_over: Int }
 
 // What the auditor remembers from the earlier sheets. Someone who has been on none has no balance.
 data Memory { last_day: Int? = none, owed: Map<Int, Int> = Map() }
+
+fn draw_tips(edit rng: random.Rng) -> Int { rng.below([1, 30, 5000, 90_000, 90_000][rng.below(5)]) }
 
 // Shifts and periods overlap each other in any way, and may pass midnight. On some nights all times
 // are whole hours, so that there are ties, and shifts that only touch a period.
@@ -43,8 +45,8 @@ fn draw_entered(edit rng: random.Rng, day: Int, staff: Int, memory: Memory) -> E
   for at in 0..rng.below(5) {
     start += grain + rng.below(180) / grain * grain
     end = start + grain + rng.below(400) / grain * grain
-    tips = rng.below([1, 30, 5000, 90_000, 90_000][rng.below(5)])
-    pools.push(Pool { name: "jar {at}", start, end, tips })
+    card = if rng.below(2) == 0 { draw_tips(edit rng) } else { none }
+    pools.push(Pool { name: "jar {at}", start, end, tips: draw_tips(edit rng), card })
   }
 
   max_over = [0, 3, 500, 500, 2500][rng.below(5)]
@@ -83,6 +85,7 @@ fn Entered.text(self, edit rng: random.Rng, memory: Memory) -> Text {
   if @max_over != 500 { lines.push("max-over {amount(@max_over)}") }
   for pool in @pools {
     lines.push("tips {pool.name} {clock(pool.start)}-{clock(pool.end)} {amount(pool.tips)}")
+    if pool.card is some(card) { lines.push("card {pool.name} {amount(card)}") }
   }
 
   for work in @work {
@@ -125,38 +128,58 @@ fn last_cell(line: Str) -> Text {
   Text(line.cut_last('|').1 else panic("expected a table's row"))
 }
 
-// Adds each person's share to what they've earned.
+// One row of a period's table, for the cash or for the cards.
+data Portion { points: Int, share: Int }
+
+fn audit_rounding(tips: Int, portions: [Portion]) {
+  // What rounding down takes from each person, in parts of a cent, by whether they got an odd cent.
+  var rounded_up = List<Int>(), rounded_down = List<Int>()
+  whole = max(portions.sum(portion => portion.points), 1)
+  for portion in portions {
+    exact = tips * portion.points
+    if portion.share == exact / whole {
+      rounded_down.push(exact % whole)
+    } else {
+      expect portion.share == exact / whole + 1 and exact % whole > 0
+      rounded_up.push(exact % whole)
+    }
+  }
+
+  expect portions.sum(portion => portion.share) == tips
+  expect rounded_up.all(up => rounded_down.all(down => down <= up))
+}
+
+// Adds each person's share of the cash to what they've earned.
 fn audit_period(edit reader: Reader, work: [Work], pool: Pool, edit earned: List<Int>) {
   hours = "{clock(pool.start)}-{clock(pool.end)}"
-  expect reader.next() == "{pool.name}, {hours}: {amount(pool.tips)} in tips"
-  expect reader.next() == "Name|Minutes x weight|Points|Share"
+  (card_title, card_heading, card_total) = match pool.card {
+    some(card) => (", {amount(card)} on cards", "|Card", "|{amount(card)}")
+    none => ("", "", "")
+  }
 
-  // What rounding down takes from each person, in parts of a cent, by whether they got an odd cent.
-  var rounded_up = List<Int>(), rounded_down = List<Int>(), shared = 0
-  all_points = points(work, pool)
-  whole = max(all_points, 1)
+  expect reader.next() == "{pool.name}, {hours}: {amount(pool.tips)} in tips{card_title}"
+  expect reader.next() == "Name|Minutes x weight|Points|Share{card_heading}"
+  var in_cash = List<Portion>(), on_cards = List<Portion>()
   for person, name in names {
     own = work.filter(each => each.person == person and each.minutes_in(pool) > 0)
     if own.is_empty() { continue }
     terms = own.map(each => "{each.minutes_in(pool)} x {each.role.weight_text} {each.role.name}")
-    line = reader.next()
-    share = cents(last_cell(line))
-    expect line == "{name}|{terms.join(" + ")}|{amount(points(own, pool))}|{amount(share)}"
-
-    exact = pool.tips * points(own, pool)
-    if share == exact / whole {
-      rounded_down.push(exact % whole)
-    } else {
-      expect share == exact / whole + 1 and exact % whole > 0
-      rounded_up.push(exact % whole)
+    own_points = points(own, pool)
+    var line = reader.next()
+    if pool.card is not none {
+      on_cards.push(Portion { points: own_points, share: cents(last_cell(line)) })
+      line = Text(line.cut_last('|').0)
     }
 
+    share = cents(last_cell(line))
+    expect line == "{name}|{terms.join(" + ")}|{amount(own_points)}|{amount(share)}"
+    in_cash.push(Portion { points: own_points, share })
     earned[person] += share
-    shared += share
   }
 
-  expect shared == pool.tips and rounded_up.all(up => rounded_down.all(down => down <= up))
-  expect reader.next() == "Total|{amount(all_points)}|{amount(pool.tips)}"
+  audit_rounding(pool.tips, in_cash)
+  audit_rounding(pool.card else 0, on_cards)
+  expect reader.next() == "Total|{amount(points(work, pool))}|{amount(pool.tips)}{card_total}"
   expect reader.next() == ""
 }
 
@@ -328,7 +351,9 @@ fn audit_five_nights(seed: Int, staff: Staff) -> List<Ending> {
   for day in [1, 2, 3, 17, 32] {
     entered = draw_entered(edit rng, day, staff, memory)
     text = entered.text(edit rng, memory)
-    if entered.pools.any(pool => pool.tips > 0 and points(entered.work, pool) == 0) {
+    if entered.pools.any(
+      pool => pool.tips + (pool.card else 0) > 0 and points(entered.work, pool) == 0
+    ) {
       expect close(edit book, text) fails shares.NobodyToShare { .. }
       endings.push(:refused)
     } else {

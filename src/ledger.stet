@@ -4,7 +4,8 @@ import json { Json }
 import time
 import ./money { Amount, Money }
 
-pub data Entry { person: Text, earned: Amount, paid: Amount }
+// `earned` and `paid` are cash, and `card` is the person's share of the card tips.
+pub data Entry { person: Text, earned: Amount, paid: Amount, card: Amount = 0 }
 
 // The sheet is kept line by line as it was printed, since that's what the staff agreed to.
 pub data ClosedNight { date: time.Date, entries: List<Entry>, sheet: List<Text> }

@@ -358,3 +358,104 @@ test "two commands at once act as if one ran after the other" (
     check_concurrent(first.arguments, second.arguments)
   })
 }
+
+const card_friday = """
+  date 2027-01-08
+  role server 1.00
+  role busser 0.50
+  tips lunch 11:00-15:00 40.00
+  tips dinner 17:00-23:00 100.00
+  shift Ana server 11:00-23:00
+  shift Ben server 17:00-23:00
+  shift Cy busser 17:00-23:00
+  drawer 10.00 x 11
+  card dinner 300.03
+  """
+
+const card_friday_sheet = """
+  Tips for 2027-01-08
+  This is the first night in the ledger.
+
+  lunch, 11:00-15:00: 40.00 in tips
+    Name   Minutes x weight  Points  Share
+    Ana    240 x 1 server    240.00  40.00
+    Total                    240.00  40.00
+
+  dinner, 17:00-23:00: 100.00 in tips, 300.03 on cards
+    Name   Minutes x weight  Points   Share    Card
+    Ana    360 x 1 server    360.00   40.00  120.01
+    Ben    360 x 1 server    360.00   40.00  120.01
+    Cy     360 x 0.5 busser  180.00   20.00   60.01
+    Total                    900.00  100.00  300.03
+
+  Envelopes
+    Name   Earned  Brought     Due    Paid      Carried  Value x count
+    Ana     80.00     0.00   80.00   70.00  10.00 short  10x7
+    Ben     40.00     0.00   40.00   30.00  10.00 short  10x3
+    Cy      20.00     0.00   20.00   10.00  10.00 short  10x1
+    Total  140.00     0.00  140.00  110.00  30.00 short
+
+  Drawer
+    Value  Opening    Paid  Retained
+       10       11      11         0
+     Cash   110.00  110.00      0.00
+
+  The drawer holds 30.00 less than is due.
+  No way of filling the envelopes comes closer, with none more than 5.00 over.
+
+  """
+
+const card_saturday = """
+  date 2027-01-09
+  role server 1.00
+  role busser 0.50
+  tips dinner 17:00-23:00 126.00
+  shift Ana server 17:00-22:20
+  shift Ben server 20:10-23:00
+  shift Cy busser 18:00-22:40
+  drawer 20.00 x 8
+  card dinner 252.00
+  """
+
+const card_saturday_sheet = """
+  Tips for 2027-01-09
+  Balances are brought forward from 2027-01-08.
+
+  dinner, 17:00-23:00: 126.00 in tips, 252.00 on cards
+    Name   Minutes x weight  Points   Share    Card
+    Ana    320 x 1 server    320.00   64.00  128.00
+    Ben    170 x 1 server    170.00   34.00   68.00
+    Cy     280 x 0.5 busser  140.00   28.00   56.00
+    Total                    630.00  126.00  252.00
+
+  Envelopes
+    Name   Earned  Brought     Due    Paid      Carried  Value x count
+    Ana     64.00    10.00   74.00   60.00  14.00 short  20x3
+    Ben     34.00    10.00   44.00   40.00   4.00 short  20x2
+    Cy      28.00    10.00   38.00   40.00    2.00 over  20x2
+    Total  126.00    30.00  156.00  140.00  16.00 short
+
+  Drawer
+    Value  Opening    Paid  Retained
+       20        8       7         1
+     Cash   160.00  140.00     20.00
+
+  No way of filling the envelopes comes closer, with none more than 5.00 over.
+
+  """
+
+test "card tips have their own column, and are in no envelope or balance" with scenarios {
+  with_tool(() => {
+    expect close_text(card_friday) == CommandResult { stdout: card_friday_sheet }
+    expect close_text(card_saturday) == CommandResult { stdout: card_saturday_sheet }
+  })
+}
+
+test "card tips with nobody to share them are refused" with scenarios {
+  with_tool(() => {
+    late = friday + "\ntips late 23:00-01:00 0\ncard late"
+    expect close_text("{late} 0.01")
+      == failure(1, "night: late has tips, and nobody with a weight above 0 worked then")
+    expect close_text("{late} 0").stdout.contains("late, 23:00-01:00: 0.00 in tips, 0.00 on cards")
+  })
+}

@@ -24,6 +24,7 @@ pub data Shift { person: Text, role: Text, weight: Weight, span: Span }
 pub data Night {
   date: time.Date,
   periods: List<Period>,
+  card_periods: List<Period>,  // Each period that has a card line, with just its tips on cards.
   shifts: List<Shift>,
   drawer: List<Stack>,  // One stack for each value, with the largest first.
   max_over: Amount,     // How much more than is due an envelope may hold.

@@ -12,14 +12,16 @@ const default_max_over: Amount = 5
 // There's no line number if something is missing from the whole file.
 pub data Invalid { line_number: Int?, message: Text }
 
-table Keyword | word: Str    | operands: Str               | is_setting: Bool {
-  date        | "date"       | "YYYY-MM-DD"                | true
-  day_starts  | "day-starts" | "HH:MM"                     | true
-  max_over    | "max-over"   | "AMOUNT"                    | true
-  role        | "role"       | "ROLE WEIGHT"               | true
-  tips        | "tips"       | "PERIOD HH:MM-HH:MM AMOUNT" | false
-  shift       | "shift"      | "PERSON ROLE HH:MM-HH:MM"   | false
-  drawer      | "drawer"     | "VALUE x COUNT"             | false
+// A line may refer to those that are read in an earlier pass.
+table Keyword | word: Str    | operands: Str               | pass: Int {
+  date        | "date"       | "YYYY-MM-DD"                | 1
+  day_starts  | "day-starts" | "HH:MM"                     | 1
+  max_over    | "max-over"   | "AMOUNT"                    | 1
+  role        | "role"       | "ROLE WEIGHT"               | 1
+  tips        | "tips"       | "PERIOD HH:MM-HH:MM AMOUNT" | 2
+  shift       | "shift"      | "PERSON ROLE HH:MM-HH:MM"   | 2
+  drawer      | "drawer"     | "VALUE x COUNT"             | 2
+  card        | "card"       | "PERIOD AMOUNT"             | 3
 }
 
 type Line { number: Int, keyword: Keyword, operands: List<Text> }
@@ -32,6 +34,7 @@ type Draft {
   max_over: Amount? = none,
   roles: Map<Text, Role> = Map(),
   periods: Map<Text, Period> = Map(),
+  card_periods: Map<Text, Period> = Map(),
   total_tips: Amount = 0,
   spellings: Map<Text, Text>,
   shifts: List<Shift> = [],
@@ -47,8 +50,7 @@ pub fn parse(text: Str, known_people: [Text] = []) -> Night {
     spellings: Map.of(known_people.reversed(), person => (name_key(person), person)),
   }
 
-  // Settings are read first, since the other lines refer to them.
-  for line in lines.sorted_by(line => not line.keyword.is_setting) {
+  for line in lines.sorted_by(line => line.keyword.pass) {
     draft.add(line) catch e {
       fail Invalid { line_number: line.number, message: e.message }
     }
@@ -59,6 +61,7 @@ pub fn parse(text: Str, known_people: [Text] = []) -> Night {
   Night {
     date,
     periods: draft.periods.values(),
+    card_periods: draft.card_periods.values(),
     shifts: draft.shifts,
     drawer: draft.drawer.sorted_by(stack => -stack.value.units),
     max_over: draft.max_over else default_max_over,
@@ -141,6 +144,7 @@ fn Draft.add(edit self, line: Line) {
     (:drawer, [value, "x" | "X", count]) => @add_stack(value, count)
     (:tips, [_, .., span, tips]) => @add_period(fields.name(words[..words.size - 2]), span, tips)
     (:shift, [_, .., role, span]) => @add_shift(fields.name(words[..words.size - 2]), role, span)
+    (:card, [_, .., tips]) => @add_card(words[..words.size - 1].join(" "), tips)
     else => fail Mistake { message: "expected {line.keyword.word} {line.keyword.operands}" }
   }
 }
@@ -160,9 +164,22 @@ fn Draft.add_period(edit self, name: Str, span: Str, tips: Str) {
     tips: fields.amount(tips),
   }
 
-  @total_tips = Amount.of(@total_tips + period.tips)
-    else fail Mistake { message: "the tips come to more than {max_amount}" }
+  @count_tips(period.tips)
   @periods[key] = period
+}
+
+fn Draft.add_card(edit self, name: Str, tips: Str) {
+  key = name_key(name)
+  if @card_periods.has(key) { fail repeated("the card line for {name}") }
+  in_cash = @periods.get(key) else fail Mistake { message: "there's no tips line for '{name}'" }
+  period = Period { ..in_cash, tips: fields.amount(tips) }
+  @count_tips(period.tips)
+  @card_periods[key] = period
+}
+
+fn Draft.count_tips(edit self, tips: Amount) {
+  @total_tips = Amount.of(@total_tips + tips)
+    else fail Mistake { message: "the tips come to more than {max_amount}" }
 }
 
 fn Draft.add_shift(edit self, name: Str, role_name: Str, span_text: Str) {

@@ -111,6 +111,34 @@ test "a mistake is reported with its line" {
   expect parse("role server 1") fails Invalid { line_number: none, message: "there's no date line" }
 }
 
+test "a card line names a period in any spelling, from anywhere in the file" {
+  night = parse("""
+    Card LATE\u{2013}night  Bar 90.5
+    date 2027-01-08
+    tips lunch 11:00-15:00 45
+    tips late-night bar 23:00-02:00 0
+    drawer 1 x 0
+    """)
+
+  expect night.periods.map(period => period.tips) == [45, 0]
+  expect night.card_periods
+    == [Period { name: "late-night bar", span: Span { start: 1380, end: 1560 }, tips: 90.50 }]
+}
+
+test "a mistake in a card line is reported with its line" {
+  bar = "tips bar 11:00-15:00 5"
+  expect complaint("card pub 5\n{bar}") == "3: there's no tips line for 'pub'"
+  expect complaint("card bar 0\n{bar}\ncard Bar 5") == "5: the card line for Bar is given twice"
+  expect complaint("{bar}\ncard {each("bar", "5", "")}") == "4: expected card PERIOD AMOUNT"
+  expect complaint("{bar}\ncard bar -5").starts_with("4: '-5' isn't an amount")
+}
+
+test "card tips count toward the limit on a night's tips" {
+  tips = "tips a 11:00-15:00 0.01\ntips b 11:00-15:00 0\ncard a 999999999"
+  expect complaint("{tips}\ncard b 0.99") == "accepted"
+  expect complaint("{tips}\ncard b 1") == "6: the tips come to more than 1000000000.00"
+}
+
 test "the drawer has one count for each note or coin" {
   expect complaint("drawer 1 x 5\ndrawer 1.00 x 2") == "4: the count of 1.00 is given twice"
   expect complaint("drawer 0 x 5") == "3: no note or coin is worth 0"
@@ -160,6 +188,15 @@ test "any two lines that run together are refused, so neither is lost" {
   expect parse(with_lines_joined(first, "\n", second)).crew().sorted() == ["Jean-Luc 2", "Mary Ann"]
   joined = with_lines_joined(first, each(" ", "", ", ", ";"), second)
   expect parse(joined) fails Invalid { line_number: 1, .. }
+}
+
+test "a card line that runs together with any other is refused" {
+  at = each(0..whole_night.size)
+  card = "card jar 1 40"
+  var lines = whole_night.map(line => Text(line))
+  expect parse((lines + [card]).join("\n")).card_periods.size == 1
+  lines[at] = each([lines[at], card], [card, lines[at]]).join(each(" ", ", ", ";"))
+  expect parse(lines.join("\n")) fails Invalid { .. }
 }
 
 test "a comment doesn't hide a line that an editor shows below it" {

@@ -6,8 +6,9 @@ import ./night { Night }
 import ./search
 import ./shares { Split, can_be_shared, earned_cents, is_fair_split, tips_while_working }
 
-// A balance is positive if the person is short, and negative if they've been overpaid.
-pub data Payee { person: Text, brought_forward: Money, earned: Money, paid: Money }
+// A balance is positive if the person is short, and negative if they've been overpaid. What they
+// earned on cards isn't in `earned`, since it waits for payroll.
+pub data Payee { person: Text, brought_forward: Money, earned: Money, paid: Money, card: Money }
 
 pub fn Payee.due(self) -> Money { @brought_forward + @earned }
 pub fn Payee.carried(self) -> Money { @due() - @paid }
@@ -21,9 +22,16 @@ fn Payee.is_within_limit(self, max_over: Amount) -> Bool {
 pub data Payout {
   date: time.Date,
   splits: List<Split>,
+  card_splits: List<Split>,
   payees: List<Payee>,
   till: Till,
   is_best: Bool,
+}
+
+// All of the night's tips, in cash and on cards, have someone to go to.
+pub spec fn has_sharers(night: Night) -> Bool {
+  (every period in night.periods { can_be_shared(period, night.shifts) })
+    and (every period in night.card_periods { can_be_shared(period, night.shifts) })
 }
 
 pub fn settle(
@@ -32,7 +40,7 @@ pub fn settle(
   search_steps: Int = search.default_steps,
 ) -> Payout {
   // A night is refused only if some tips have nobody to go to, whatever the drawer or the balances.
-  claim succeeds == every period in night.periods { can_be_shared(period, night.shifts) }
+  claim succeeds == has_sharers(night)
   claim if succeeds { result.date == night.date }
 
   // Cash paid plus cash retained equals the cash that was counted.
@@ -103,11 +111,13 @@ pub fn settle(
 
   people = people_to_pay(night, balances)
   earnings = shares.split_all(night.periods, night.shifts, people)
+  cards = shares.split_all(night.card_periods, night.shifts, people)
   unpaid = List.filled_by(people.size, at => Payee {
     person: people[at],
     brought_forward: balances.get(people[at]) else 0,
     earned: earnings.totals[at],
     paid: 0,
+    card: cards.totals[at],
   })
 
   found = search.fill(
@@ -127,7 +137,14 @@ pub fn settle(
     panic("the search keeps each envelope within its limit")
   }
 
-  Payout { date: night.date, splits: earnings.splits, payees, till, is_best: found.is_best }
+  Payout {
+    date: night.date,
+    splits: earnings.splits,
+    card_splits: cards.splits,
+    payees,
+    till,
+    is_best: found.is_best,
+  }
 }
 
 // Those who worked, and then anyone else who is owed money.

@@ -32,7 +32,7 @@ test "someone who is off is paid what they're owed, and earns nothing" {
 }
 
 fn is_allowed(brought_forward: Money, earned: Money, paid: Money, max_over: Amount) -> Bool {
-  Payee { person: "Ana", brought_forward, earned, paid }.is_within_limit(max_over)
+  Payee { person: "Ana", brought_forward, earned, paid, card: 0 }.is_within_limit(max_over)
 }
 
 test is_allowed {
@@ -96,4 +96,23 @@ test "of two people who are due the same, the first in the day's order never get
       if balances[first] == balances[later] { expect paid[first] >= paid[later] }
     }
   }
+}
+
+test "card tips break a tie as cash does, and leave the envelopes alone" (day: Day, owed: Owed) {
+  text = """
+    date 2027-01-{day.zero_pad(2)}
+    role server 1
+    tips dinner 17:00-23:00 1
+    shift Ana server 17:00-23:00
+    shift Ben server 17:00-23:00
+    shift Cy server 17:00-23:00
+    drawer 0.25 x 99
+    """
+
+  balances: Map<Text, Money> =
+    Map.of_pairs([("Ben", Money.units(-owed)), ("Di", Money.units(owed))])
+  cash_only = settle(night_file.parse(text), balances)
+  with_cards = settle(night_file.parse(text + "\ncard dinner 1"), balances)
+  expect with_cards.payees == cash_only.payees.map(payee => Payee { ..payee, card: payee.earned })
+  expect with_cards.till.envelopes == cash_only.till.envelopes
 }

@@ -57,7 +57,7 @@ test "the odd cent of a tie goes to each person in turn" {
   var winners = List<Text>()
   for day in 1..=3 {
     date = time.Date.of(2027, 1, day) else panic("that's a date")
-    crew = Night { date, periods: [], shifts, drawer: [], max_over: 0 }.crew()
+    crew = Night { date, periods: [], card_periods: [], shifts, drawer: [], max_over: 0 }.crew()
     for share in split(dinner(1), shifts, crew).shares {
       if share.amount == 0.34 { winners.push(share.person) }
     }

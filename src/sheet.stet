@@ -21,7 +21,8 @@ pub fn render(
 ) -> Text {
   var sections: List<Text> = ["Tips for {payout.date}\n{origin(night, previous, balances)}"]
   for split in payout.splits.sorted_by(split => split.period.span.start) {
-    sections.push(period_section(split, night.shifts))
+    cards = payout.card_splits.first_where(each => each.period.name == split.period.name)
+    sections.push(period_section(split, cards, night.shifts))
   }
 
   sections.push(envelope_section(payout))
@@ -80,20 +81,33 @@ fn section(title: Str, rows: [List<Text>], alignments: [unicode.Align]) -> Text 
   text
 }
 
-fn period_section(split: Split, shifts: [Shift]) -> Text {
+// `cards` is the split of the same period's card tips, if it has a card line.
+fn period_section(split: Split, cards: read Split?, shifts: [Shift]) -> Text {
   period = split.period
-  var rows: List<List<Text>> = [["Name", "Minutes x weight", "Points", "Share"]]
-  for share in split.shares.sorted_by(share => unicode.name_key(share.person)) {
+  var rows = List<List<Text>>()
+  for at, share in split.shares {
     work = work_text(share.person, period, shifts)
-    if not work.is_empty() {
-      rows.push([share.person, work, "{share.points}", "{share.amount}"])
-    }
+    if work.is_empty() { continue }
+    var row: List<Text> = [share.person, work, "{share.points}", "{share.amount}"]
+    if cards is some(card) { row.push("{card.shares[at].amount}") }
+    rows.push(row)
   }
 
-  points = split.shares.sum(share => share.points)
-  rows.push(["Total", "", "{points}", "{split.shares.sum(share => share.amount)}"])
   hours = "{clock_text(period.span.start)}-{clock_text(period.span.end)}"
-  section("{period.name}, {hours}: {period.tips} in tips", rows, [:left, :left, :right, :right])
+  points = split.shares.sum(share => share.points)
+  var title = "{period.name}, {hours}: {period.tips} in tips"
+  var heading: List<Text> = ["Name", "Minutes x weight", "Points", "Share"]
+  var total: List<Text> = ["Total", "", "{points}", "{split.shares.sum(share => share.amount)}"]
+  if cards is some(card) {
+    title.add(", {card.period.tips} on cards")
+    heading.push("Card")
+    total.push("{card.shares.sum(share => share.amount)}")
+  }
+
+  rows.sort_by(row => unicode.name_key(row[0]))
+  rows.insert(0, heading)
+  rows.push(total)
+  section(title, rows, [:left, :left, :right, :right, :right])
 }
 
 // Returns text such as "120 x 1 server + 60 x 0.5 host", which is empty if they weren't there.
@@ -135,6 +149,7 @@ fn envelope_section(payout: Payout) -> Text {
     brought_forward: payees.sum(payee => payee.brought_forward),
     earned: payees.sum(payee => payee.earned),
     paid: payees.sum(payee => payee.paid),
+    card: payees.sum(payee => payee.card),
   }))
 
   alignments: List<unicode.Align> = [:left, :right, :right, :right, :right, :right]
