@@ -19,6 +19,9 @@ pub Ledger is Json { is_saved = true }
 // A night has to be later than the last one that was closed.
 pub data NotLater { last: time.Date }
 
+// A payroll has to end on a closed night.
+pub data NotClosed {}
+
 pub fn Ledger.new() -> Ledger { Ledger { nights: [] } }
 
 pub fn Ledger.last_date(self) -> time.Date? { @nights.last()?.date }
@@ -46,6 +49,12 @@ pub fn Ledger.undo(edit self, date: time.Date) -> Bool {
   true
 }
 
+// Returns where the nights of a payroll through `date` start and end.
+pub fn Ledger.nights_to_pay(self, date: time.Date) -> (Int, Int) {
+  last = @nights.find_where(night => night.date == date) else fail NotClosed {}
+  (0, last + 1)
+}
+
 pub spec fn unpaid_cents(entries: [Entry], person: Text) -> Int {
   entries.sum(entry => if entry.person == person {
     entry.earned.units - entry.paid.units
@@ -71,9 +80,38 @@ pub fn Ledger.balances(self) -> Map<Text, Money> {
 
   claim every person: Text { result.has(person) == is_in_ledger(@nights, person) }
 
+  @balances_after(@nights.size)
+}
+
+// Returns the balances after the first `count` nights.
+pub fn Ledger.balances_after(self, count: Int) -> Map<Text, Money> {
   var balances = Map<Text, Money>()
-  for night in @nights { add_entries(edit balances, night.entries) }
+  for night in @nights[..count] { add_entries(edit balances, night.entries) }
   balances
+}
+
+// Returns the least of each person's balances after the first `count` nights and after each later
+// one. It leaves out those who are only in the later ones.
+pub fn Ledger.least_balances(self, count: Int) -> Map<Text, Money> {
+  var balances = @balances_after(count), least = copy balances
+  for night in @nights[count..] {
+    add_entries(edit balances, night.entries)
+    for entry in night.entries {
+      if edit least.get(entry.person) is some(low) { low = min(low, balances[entry.person]) }
+    }
+  }
+
+  least
+}
+
+// Adds up one amount of the nights' entries, for each person.
+pub fn totals(nights: [ClosedNight], amount: pure fn(Entry) -> Amount) -> Map<Text, Money> {
+  var sums = Map<Text, Money>()
+  for night in nights {
+    for entry in night.entries { sums.get_or_insert(entry.person, 0) += amount(entry) }
+  }
+
+  sums
 }
 
 fn add_entries(edit balances: Map<Text, Money>, entries: [Entry]) {

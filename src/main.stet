@@ -7,10 +7,12 @@ import time
 import ./closing
 import ./ledger { Ledger }
 import ./night_file
+import ./payroll
 import ./shares
 import ./sheet
 
 const example: [u8] = embed "example.txt"
+const plan_ending = "\nThis is only a plan. Nothing has been recorded.\n"
 
 // Shares a restaurant's tips, and fills envelopes from the cash in the drawer.
 data Options {
@@ -19,12 +21,13 @@ data Options {
 }
 
 type Command =
-  | example                 // print a night file to start from
-  | plan(night: cli.File)   // print a night's sheet, and record nothing
-  | close(night: cli.File)  // print a night's sheet, and record it in the ledger
-  | show(date: time.Date?)  // print a closed night's sheet again (default: the last)
-  | balances                // list who is over or short
-  | undo(date: time.Date)   // remove the last night, before its envelopes are handed out
+  | example                   // print a night file to start from
+  | plan(night: cli.File)     // print a night's sheet, and record nothing
+  | close(night: cli.File)    // print a night's sheet, and record it in the ledger
+  | show(date: time.Date?)    // print a closed night's sheet again (default: the last)
+  | balances                  // list who is over or short
+  | undo(date: time.Date)     // remove the last night, before its envelopes are handed out
+  | payroll(date: time.Date)  // print a payroll's statement, and record nothing
 
 Options is cli.Cli { ledger as "--ledger FILE", command as "COMMAND" }
 
@@ -109,6 +112,15 @@ fn undo(path: Path, date: time.Date) -> Text {
   "Removed {date}. Put the cash from its envelopes back in the drawer.\n"
 }
 
+fn show_payroll(path: Path, date: time.Date) -> Text {
+  book = read_ledger(path)
+  statement = payroll.draw_up(book, date) catch _ {
+    fail Failure.refused("{date} isn't a closed night")
+  }
+
+  sheet.render_statement(statement) + plan_ending
+}
+
 // Nothing goes around `run`, whose claims say which commands may change a file.
 claim never uses files except [run]
 
@@ -128,7 +140,7 @@ fn run(options: Options) -> Text {
       text = io.read_text(file.path())
       var book = read_ledger(path)
       close_night(edit book, file.text(), text)
-      last_sheet(book) + "\nThis is only a plan. Nothing has been recorded.\n"
+      last_sheet(book) + plan_ending
     }
     :close(file) => {
       text = io.read_text(file.path())
@@ -138,6 +150,7 @@ fn run(options: Options) -> Text {
     :show(date) => show(path, date)
     :balances => list_balances(path)
     :undo(date) => undo(path, date)
+    :payroll(date) => show_payroll(path, date)
   }
 }
 

@@ -321,7 +321,9 @@ test "a damaged ledger is never overwritten, or taken for an empty one" with sce
   with_tool(() => {
     damaged = each("", "\{}", `{"nights":[`, friday)
     write_file("tips-ledger.json", damaged)
-    result = run_command(each("close friday", "plan friday", "undo 2027-01-08", "balances"))
+    result = run_command(
+      each("close friday", "plan friday", "undo 2027-01-08", "balances", "payroll 2027-01-08")
+    )
     expect result.exit_code == 2 and result.stdout == ""
     expect result.stderr.contains("isn't a ledger that can be read")
     expect read_file("tips-ledger.json") == damaged
@@ -457,5 +459,79 @@ test "card tips with nobody to share them are refused" with scenarios {
     expect close_text("{late} 0.01")
       == failure(1, "night: late has tips, and nobody with a weight above 0 worked then")
     expect close_text("{late} 0").stdout.contains("late, 23:00-01:00: 0.00 in tips, 0.00 on cards")
+  })
+}
+
+const friday_statement = """
+  Payroll for 2027-01-08 to 2027-01-08
+    Name   Brought    Cash  Handed  Short    Card     Pay
+    Ana       0.00   80.00   70.00  10.00  120.01  130.01
+    Ben       0.00   40.00   30.00   4.00  120.01  124.01
+    Cy        0.00   20.00   10.00   0.00   60.01   60.01
+    Total     0.00  140.00  110.00  14.00  300.03  314.03
+
+  """
+
+fn planned(statement: Str) -> CommandResult {
+  CommandResult { stdout: "{statement}\nThis is only a plan. Nothing has been recorded.\n" }
+}
+
+fn close_all(nights: [Str]) {
+  for night in nights { expect close_text(night).exit_code == 0 }
+}
+
+test "payroll leaves out what a later envelope paid, and records nothing" with scenarios {
+  with_tool(() => {
+    close_all([card_friday, card_saturday])
+    saved = read_file("tips-ledger.json")
+    expect run_command("payroll 2027-01-08") == planned(friday_statement)
+    expect read_file("tips-ledger.json") == saved
+  })
+}
+
+test "a payroll has to end on a closed night" with scenarios {
+  with_tool(() => {
+    if each(true, false) {
+      close_all([card_friday, dinner("2027-01-10", 0, [], "1 x 0")])
+    }
+
+    saved = read_file("tips-ledger.json")
+    date = each("2027-01-07", "2027-01-09", "2027-01-11")
+    expect run_command("payroll {date}") == failure(1, "{date} isn't a closed night")
+    expect read_file("tips-ledger.json") == saved
+  })
+}
+
+test "a statement has a Total row even if there's nobody on it" with scenarios {
+  with_tool(() => {
+    close_all([dinner("2027-01-08", 0, ["Ana"], "1 x 0")])
+    expect run_command("payroll 2027-01-08") == planned("""
+      Payroll for 2027-01-08 to 2027-01-08
+        Name   Brought  Cash  Handed  Short  Card   Pay
+        Total     0.00  0.00    0.00   0.00  0.00  0.00
+
+      """)
+  })
+}
+
+test "a ledger from before card tips has none, and each of its spellings has a row" with scenarios {
+  with_tool(() => {
+    entries = `{"person":"O'Neil","earned":6.00,"paid":10.00},`
+      + `{"person":"O’Neil","earned":13.00,"paid":10.00},`
+      + `{"person":"ana","earned":10.00,"paid":10.00}`
+    write_file(
+      "tips-ledger.json",
+      `{"nights":[{"date":"2027-01-08","sheet":["As printed"],"entries":[` + entries + `]}]}`,
+    )
+
+    expect run_command("payroll 2027-01-08") == planned("""
+      Payroll for 2027-01-08 to 2027-01-08
+        Name    Brought   Cash  Handed  Short  Card   Pay
+        ana        0.00  10.00   10.00   0.00  0.00  0.00
+        O'Neil     0.00   6.00   10.00   0.00  0.00  0.00
+        O’Neil     0.00  13.00   10.00   3.00  0.00  3.00
+        Total      0.00  29.00   30.00   3.00  0.00  3.00
+
+      """)
   })
 }

@@ -7,6 +7,7 @@ import ./fields { clock_text }
 import ./money { Money }
 import ./night { Night, Period, Shift }
 import ./payout { Payee, Payout }
+import ./payroll { Row, Statement }
 import ./shares { Split }
 
 // A longer gap since the last night is pointed out, since it may be a mistyped date.
@@ -40,6 +41,28 @@ pub fn render_balances(date: time.Date, balances: Map<Text, Money>) -> Text {
   rows.sort_by(row => unicode.name_key(row[0]))
   rows.push(["Total", balance_text(balances.values().sum(balance => balance))])
   section("Balances after {date}", rows, [:left, :right])
+}
+
+pub fn render_statement(statement: Statement) -> Text {
+  people = statement.rows.sorted_by(row => unicode.name_key(row.person))
+  var rows = people.map(row => statement_row(row))
+  rows.insert(0, ["Name", "Brought", "Cash", "Handed", "Short", "Card", "Pay"])
+  rows.push(statement_row(Row {
+    person: "Total",
+    brought: people.sum(row => row.brought),
+    cash: people.sum(row => row.cash),
+    handed: people.sum(row => row.handed),
+    short: people.sum(row => row.short),
+    card: people.sum(row => row.card),
+  }))
+
+  alignments: List<unicode.Align> = [:left, :right, :right, :right, :right, :right, :right]
+  section("Payroll for {statement.first} to {statement.last}", rows, alignments)
+}
+
+fn statement_row(row: Row) -> List<Text> {
+  amounts = [row.brought, row.cash, row.handed, row.short, row.card, row.pay()]
+  [row.person] + amounts.map(amount => "{amount}")
 }
 
 // The lines may come from a ledger that someone has edited.
