@@ -30,7 +30,13 @@ pub fn close(edit book: Ledger, night_text: Str, search_steps: Int = search.defa
     closed = book.nights[book.nights.size - 1]
     closed.date == night.date
       and are_recorded(settled.payees, closed.entries)
-      and closed.sheet == sheet_lines(night, settled, (old book).last_date(), (old book).balances())
+      and closed.sheet == sheet_lines(
+        night,
+        settled,
+        (old book).last_date(),
+        (old book).balances(),
+        (old book).paid_through(),
+      )
       and is_carried_forward(settled.payees, (old book).nights, book.nights)
   }
 
@@ -56,7 +62,7 @@ pub fn close(edit book: Ledger, night_text: Str, search_steps: Int = search.defa
   book.record(ClosedNight {
     date: night.date,
     entries: settled.payees.map(payee => entry_for(payee)),
-    sheet: sheet_lines(night, settled, book.last_date(), balances),
+    sheet: sheet_lines(night, settled, book.last_date(), balances, book.paid_through()),
   })
 
   proof recording_carries_forward(settled.payees, (old book).nights, book.nights)
@@ -90,8 +96,9 @@ fn sheet_lines(
   settled: Payout,
   previous: time.Date?,
   balances: Map<Text, Money>,
+  paid_through: time.Date?,
 ) -> List<Text> {
-  sheet.render(night, settled, previous, balances).lines().map(line => Text(line))
+  sheet.render(night, settled, previous, balances, paid_through).lines().map(line => Text(line))
 }
 
 fn entry_for(payee: Payee) -> Entry {

@@ -1,8 +1,8 @@
-// The record of the nights that have been closed. Balances aren't stored. They're added up from
-// the nights, so the two can't disagree.
+// The record of the nights that have been closed, and of the payrolls. Balances aren't stored.
+// They're added up from those, so the two can't disagree.
 import json { Json }
 import time
-import ./money { Amount, Money }
+import ./money { Amount, Money, Owed }
 
 // `earned` and `paid` are cash, and `card` is the person's share of the card tips.
 pub data Entry { person: Text, earned: Amount, paid: Amount, card: Amount = 0 }
@@ -10,9 +10,26 @@ pub data Entry { person: Text, earned: Amount, paid: Amount, card: Amount = 0 }
 // The sheet is kept line by line as it was printed, since that's what the staff agreed to.
 pub data ClosedNight { date: time.Date, entries: List<Entry>, sheet: List<Text> }
 
-pub type Ledger { pub readonly nights: List<ClosedNight> }
+// The cash that a payroll made up to one person.
+pub data Short { person: Text, amount: Owed }
+
+// A payroll covers the nights after the one before it, up to and including `through`, and pays all
+// of their card tips. Its statement is kept as it was printed.
+pub data Payroll { through: time.Date, shorts: List<Short>, statement: List<Text> }
+
+pub type Ledger {
+  pub readonly nights: List<ClosedNight>,
+  pub readonly payrolls: List<Payroll> = [],
+}
   // The nights are in order, so none is recorded twice.
   claim every at in 1..@nights.size { @nights[at - 1].date < @nights[at].date }
+
+  // So are the payrolls, so no night is in two.
+  claim every at in 1..@payrolls.size { @payrolls[at - 1].through < @payrolls[at].through }
+
+  // Each payroll ends on a closed night.
+  // allow(slow-guard): there's at most one night and one payroll a day.
+  claim every payroll in @payrolls { @nights.any(night => night.date == payroll.through) }
 
 pub Ledger is Json { is_saved = true }
 
@@ -22,9 +39,18 @@ pub data NotLater { last: time.Date }
 // A payroll has to end on a closed night.
 pub data NotClosed {}
 
+// A night that a payroll covers can't be paid again, or undone.
+pub data Covered {}
+
 pub fn Ledger.new() -> Ledger { Ledger { nights: [] } }
 
 pub fn Ledger.last_date(self) -> time.Date? { @nights.last()?.date }
+
+pub fn Ledger.paid_through(self) -> time.Date? { @payrolls.last()?.through }
+
+fn Ledger.is_covered(self, date: time.Date) -> Bool {
+  @paid_through() is some(through) and date <= through
+}
 
 pub fn Ledger.check_is_next(self, date: time.Date) {
   if @last_date() is some(last) and date <= last { fail NotLater { last } }
@@ -41,9 +67,14 @@ pub fn Ledger.record(edit self, take night: ClosedNight) {
 // Removes the last night, and returns false if that isn't the one named. Later nights were paid
 // from an earlier one's balances, so only the last can go.
 pub fn Ledger.undo(edit self, date: time.Date) -> Bool {
-  claim result == ((old @nights).last() is some(last) and last.date == date)
-  claim @nights == if result { (old @nights)[..(old @nights).size - 1] } else { old @nights }
+  claim if succeeds {
+    result == ((old @nights).last() is some(last) and last.date == date)
+  }
 
+  claim @nights
+    == if succeeds and result { (old @nights)[..(old @nights).size - 1] } else { old @nights }
+
+  if @is_covered(date) and @nights.any(night => night.date == date) { fail Covered {} }
   if @last_date() != date { return false }
   _ = @nights.pop()
   true
@@ -52,7 +83,13 @@ pub fn Ledger.undo(edit self, date: time.Date) -> Bool {
 // Returns where the nights of a payroll through `date` start and end.
 pub fn Ledger.nights_to_pay(self, date: time.Date) -> (Int, Int) {
   last = @nights.find_where(night => night.date == date) else fail NotClosed {}
-  (0, last + 1)
+  if @is_covered(date) { fail Covered {} }
+  (@nights.count(night => @is_covered(night.date)), last + 1)
+}
+
+pub fn Ledger.record_payroll(edit self, take payroll: Payroll) {
+  _ = @nights_to_pay(payroll.through)
+  @payrolls.push(payroll)
 }
 
 pub spec fn unpaid_cents(entries: [Entry], person: Text) -> Int {
@@ -83,10 +120,12 @@ pub fn Ledger.balances(self) -> Map<Text, Money> {
   @balances_after(@nights.size)
 }
 
-// Returns the balances after the first `count` nights.
+// Returns the balances after the first `count` nights, with every payroll's Short taken off,
+// whenever that was recorded.
 pub fn Ledger.balances_after(self, count: Int) -> Map<Text, Money> {
   var balances = Map<Text, Money>()
   for night in @nights[..count] { add_entries(edit balances, night.entries) }
+  for payroll in @payrolls { take_off(edit balances, payroll.shorts) }
   balances
 }
 
@@ -128,4 +167,8 @@ fn add_entries(edit balances: Map<Text, Money>, entries: [Entry]) {
   for entry in entries {
     balances.get_or_insert(entry.person, 0) += entry.earned - entry.paid
   }
+}
+
+fn take_off(edit balances: Map<Text, Money>, shorts: [Short]) {
+  for short in shorts { balances.get_or_insert(short.person, 0) -= short.amount }
 }

@@ -7,7 +7,7 @@ import time
 import ./closing
 import ./ledger { Ledger }
 import ./night_file
-import ./payroll
+import ./paying
 import ./shares
 import ./sheet
 
@@ -28,6 +28,7 @@ type Command =
   | balances                  // list who is over or short
   | undo(date: time.Date)     // remove the last night, before its envelopes are handed out
   | payroll(date: time.Date)  // print a payroll's statement, and record nothing
+  | pay(date: time.Date)      // print a payroll's statement, and record it in the ledger
 
 Options is cli.Cli { ledger as "--ledger FILE", command as "COMMAND" }
 
@@ -42,7 +43,7 @@ fn decode_ledger(path: Path, saved: [u8]?) -> Ledger {
   }
 }
 
-// The next run starts from just the nights that this one saved.
+// The next run starts from just the nights and payrolls that this one saved.
 pub proof fn ledger_reads_back(path: Path, book: Ledger) {
   claim decode_ledger(path, encode_ledger(book)) == book
 }
@@ -104,7 +105,11 @@ fn list_balances(path: Path) -> Text {
 fn undo(path: Path, date: time.Date) -> Text {
   _ = change_ledger(path, (edit book) => {
     last = book.last_date() else fail nothing_closed(path)
-    if not book.undo(date) {
+    is_removed = book.undo(date) catch _ {
+      fail Failure.refused("a payroll covers {date}, so it can't be undone")
+    }
+
+    if not is_removed {
       fail Failure.refused("only the last night, {last}, can be undone")
     }
   })
@@ -112,13 +117,27 @@ fn undo(path: Path, date: time.Date) -> Text {
   "Removed {date}. Put the cash from its envelopes back in the drawer.\n"
 }
 
+fn pay_through(edit book: Ledger, date: time.Date) {
+  paying.pay(edit book, date) catch e {
+    fail Failure.refused(match e {
+      ledger.NotClosed(_) => "{date} isn't a closed night"
+      ledger.Covered(_) => "a payroll already covers {date}"
+    })
+  }
+}
+
+fn last_statement(book: Ledger) -> Text {
+  sheet.reprint((book.payrolls.last() else panic("a payroll was just recorded")).statement)
+}
+
 fn show_payroll(path: Path, date: time.Date) -> Text {
-  book = read_ledger(path)
-  statement = payroll.draw_up(book, date) catch _ {
-    fail Failure.refused("{date} isn't a closed night")
+  var book = read_ledger(path)
+  if book.payrolls.first_where(payroll => payroll.through == date) is some(recorded) {
+    return sheet.reprint(recorded.statement)
   }
 
-  sheet.render_statement(statement) + plan_ending
+  pay_through(edit book, date)
+  last_statement(book) + plan_ending
 }
 
 // Nothing goes around `run`, whose claims say which commands may change a file.
@@ -126,12 +145,14 @@ claim never uses files except [run]
 
 // Returns what to print.
 fn run(options: Options) -> Text {
-  // Only close and undo change a file, and they do it in one step, which is whole or not at all.
+  // Only close, undo and pay change a file, and they do it in one step, which is whole or not at
+  // all.
   claim never uses files except [files.read, io.update]
-  claim io.update.calls.size <= if options.command is :close(_) | :undo(_) { 1 } else { 0 }
+  claim io.update.calls.size
+    <= if options.command is :close(_) | :undo(_) | :pay(_) { 1 } else { 0 }
 
-  // Neither reports success unless that update succeeded.
-  claim if succeeds and options.command is :close(_) | :undo(_) { io.update returned _ }
+  // None of them reports success unless that update succeeded.
+  claim if succeeds and options.command is :close(_) | :undo(_) | :pay(_) { io.update returned _ }
 
   path: Path = if options.ledger is some(file) { file.path() } else { "tips-ledger.json" }
   match options.command {
@@ -151,6 +172,7 @@ fn run(options: Options) -> Text {
     :balances => list_balances(path)
     :undo(date) => undo(path, date)
     :payroll(date) => show_payroll(path, date)
+    :pay(date) => last_statement(change_ledger(path, (edit book) => pay_through(edit book, date)))
   }
 }
 

@@ -7,3 +7,6 @@ pub type Money = Decimal(2)
 pub const max_amount: Money = 1_000_000_000
 
 pub type Amount = Money where 0 <= it <= max_amount
+
+// What one person may be short, which is at most the tips of every date up to the year 9999.
+pub type Owed = Money where 0 <= it <= 3_660_000_000_000_000

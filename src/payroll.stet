@@ -12,7 +12,7 @@ fn Row.is_listed(self) -> Bool { @cash != 0 or @handed != 0 or @short != 0 or @c
 
 pub data Statement { first: time.Date, last: time.Date, rows: List<Row> }
 
-// Covers the closed nights up to and including `date`.
+// Covers the closed nights up to and including `date`, that no recorded payroll covers.
 pub fn draw_up(book: Ledger, date: time.Date) -> Statement {
   (start, end) = book.nights_to_pay(date)
   nights = book.nights[start..end]

@@ -13,14 +13,17 @@ import ./shares { Split }
 // A longer gap since the last night is pointed out, since it may be a mistyped date.
 const usual_gap_days = 14
 
-// `previous` and `balances` are the ledger's, from before this night.
+// `previous`, `balances` and `paid_through` are the ledger's, from before this night.
 pub fn render(
   night: Night,
   payout: Payout,
   previous: time.Date?,
   balances: Map<Text, Money>,
+  paid_through: time.Date?,
 ) -> Text {
-  var sections: List<Text> = ["Tips for {payout.date}\n{origin(night, previous, balances)}"]
+  var top = "Tips for {payout.date}\n{origin(night, previous, balances)}"
+  if paid_through is some(date) { top.add("Payroll is paid through {date}.\n") }
+  var sections: List<Text> = [top]
   for split in payout.splits.sorted_by(split => split.period.span.start) {
     cards = payout.card_splits.first_where(each => each.period.name == split.period.name)
     sections.push(period_section(split, cards, night.shifts))
