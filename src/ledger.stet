@@ -92,6 +92,14 @@ pub fn Ledger.record_payroll(edit self, take payroll: Payroll) {
   @payrolls.push(payroll)
 }
 
+// Removes the latest payroll, and returns false if that doesn't end on `date`. Later payrolls were
+// worked out from an earlier one's Shorts, so only the latest can go.
+pub fn Ledger.unpay(edit self, date: time.Date) -> Bool {
+  if @paid_through() != date { return false }
+  _ = @payrolls.pop()
+  true
+}
+
 pub spec fn unpaid_cents(entries: [Entry], person: Text) -> Int {
   entries.sum(entry => if entry.person == person {
     entry.earned.units - entry.paid.units

@@ -29,6 +29,7 @@ type Command =
   | undo(date: time.Date)     // remove the last night, before its envelopes are handed out
   | payroll(date: time.Date)  // print a payroll's statement, and record nothing
   | pay(date: time.Date)      // print a payroll's statement, and record it in the ledger
+  | unpay(date: time.Date)    // remove the latest payroll, so that its nights are unpaid again
 
 Options is cli.Cli { ledger as "--ledger FILE", command as "COMMAND" }
 
@@ -140,19 +141,29 @@ fn show_payroll(path: Path, date: time.Date) -> Text {
   last_statement(book) + plan_ending
 }
 
+fn unpay(path: Path, date: time.Date) -> Text {
+  _ = change_ledger(path, (edit book) => {
+    last = book.paid_through() else fail Failure.refused("no payroll is recorded in {path}")
+    if not book.unpay(date) {
+      fail Failure.refused("only the latest payroll, through {last}, can be removed")
+    }
+  })
+
+  "Removed the payroll through {date}.\n"
+}
+
 // Nothing goes around `run`, whose claims say which commands may change a file.
 claim never uses files except [run]
 
 // Returns what to print.
 fn run(options: Options) -> Text {
-  // Only close, undo and pay change a file, and they do it in one step, which is whole or not at
-  // all.
+  // Only these commands change a file, and they do it in one step, which is whole or not at all.
+  spec is_change = options.command is :close(_) | :undo(_) | :pay(_) | :unpay(_)
   claim never uses files except [files.read, io.update]
-  claim io.update.calls.size
-    <= if options.command is :close(_) | :undo(_) | :pay(_) { 1 } else { 0 }
+  claim io.update.calls.size <= if is_change { 1 } else { 0 }
 
   // None of them reports success unless that update succeeded.
-  claim if succeeds and options.command is :close(_) | :undo(_) | :pay(_) { io.update returned _ }
+  claim if succeeds and is_change { io.update returned _ }
 
   path: Path = if options.ledger is some(file) { file.path() } else { "tips-ledger.json" }
   match options.command {
@@ -173,6 +184,7 @@ fn run(options: Options) -> Text {
     :undo(date) => undo(path, date)
     :payroll(date) => show_payroll(path, date)
     :pay(date) => last_statement(change_ledger(path, (edit book) => pay_through(edit book, date)))
+    :unpay(date) => unpay(path, date)
   }
 }
 

@@ -329,6 +329,7 @@ test "a damaged ledger is never overwritten, or taken for an empty one" with sce
         "balances",
         "payroll 2027-01-08",
         "pay 2027-01-08",
+        "unpay 2027-01-08",
       )
     )
     expect result.exit_code == 2 and result.stdout == ""
@@ -683,9 +684,73 @@ test "a payroll may come to more than the limit on one night's tips" with scenar
   })
 }
 
+test "unpay removes the latest payroll and no other, and it can be paid again" with scenarios {
+  with_tool(() => {
+    expect run_command("unpay 2027-01-08")
+      == failure(1, "no payroll is recorded in tips-ledger.json")
+    expect read_file("tips-ledger.json") is none
+    close_weekend()
+    unpaid = read_file("tips-ledger.json")
+    expect run_command("pay 2027-01-10").exit_code == 0
+    paid = read_file("tips-ledger.json")
+    expect run_command("unpay {each("2027-01-08", "2027-01-09", "2027-01-11")}")
+      == failure(1, "only the latest payroll, through 2027-01-10, can be removed")
+    expect read_file("tips-ledger.json") == paid
+    expect run_command("unpay 2027-01-10")
+      == CommandResult { stdout: "Removed the payroll through 2027-01-10.\n" }
+    expect read_file("tips-ledger.json") == unpaid
+    expect run_command("pay 2027-01-10") == CommandResult { stdout: sunday_statement }
+  })
+}
+
+test "unpay returns each Short, even if a night has been closed since" with scenarios {
+  with_tool(() => {
+    close_weekend()
+    expect run_command("unpay 2027-01-08").exit_code == 0
+    expect run_command("balances").stdout == """
+      Balances after 2027-01-10
+        Ana     9.00 short
+        Ben     4.00 short
+        Cy      3.00 short
+        Total  16.00 short
+
+      """
+    expect run_command("show 2027-01-10") == CommandResult { stdout: card_sunday_sheet }
+    expect warnings(close_text(dinner("2027-01-11", 0, [], "1 x 0"))) == ""
+  })
+}
+
+test "each ledger has its own payrolls" with scenarios {
+  with_tool(() => {
+    expect run_command("close friday --ledger bar.json").exit_code == 0
+    for command in ["payroll", "pay", "unpay"] {
+      expect run_command("{command} 2027-01-08").exit_code == 1
+      expect run_command("{command} 2027-01-08 --ledger bar.json").exit_code == 0
+    }
+  })
+}
+
 test "whatever fails, a payroll is recorded whole or not at all" with scenarios {
   with_tool(() => {
     close_all([card_friday])
     check_all_or_nothing("pay 2027-01-08")
+  })
+}
+
+test "whatever fails, a payroll is removed whole or not at all" with scenarios {
+  with_tool(() => {
+    close_weekend()
+    check_all_or_nothing("unpay 2027-01-08")
+  })
+}
+
+test "a payroll and another change at once act as if one ran after the other" with scenarios {
+  with_tool(() => {
+    close_all([card_friday, card_saturday])
+    if each(true, false) { _ = run_command("pay 2027-01-08") }
+    check_concurrent(
+      "pay 2027-01-09",
+      each("pay 2027-01-09", "pay 2027-01-08", "unpay 2027-01-08", "undo 2027-01-09"),
+    )
   })
 }
