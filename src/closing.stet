@@ -1,6 +1,6 @@
 // Closes a night: from the text of its file to a new page in the ledger.
 import time
-import ./ledger { ClosedNight, Entry, Ledger, owed_cents, unpaid_cents }
+import ./ledger { ClosedNight, Entry, Ledger, Payroll, owed_cents, unpaid_cents }
 import ./money { Amount, Money }
 import ./night { Night }
 import ./night_file
@@ -16,7 +16,8 @@ pub fn close(edit book: Ledger, night_text: Str, search_steps: Int = search.defa
       == ((every closed in (old book).nights { closed.date < night.date }) and has_sharers(night))
   }
 
-  // Closing adds one night, and never changes an earlier one.
+  // Closing adds one night, and never changes an earlier one, or a payroll.
+  claim book.payrolls == (old book).payrolls
   claim if fails { book.nights == (old book).nights }
   claim if succeeds {
     book.nights.size == (old book).nights.size + 1
@@ -37,7 +38,7 @@ pub fn close(edit book: Ledger, night_text: Str, search_steps: Int = search.defa
         (old book).balances(),
         (old book).paid_through(),
       )
-      and is_carried_forward(settled.payees, (old book).nights, book.nights)
+      and is_carried_forward(settled.payees, (old book).nights, book.nights, book.payrolls)
   }
 
   // What I carry tonight is what I bring to the next night, whatever that night holds.
@@ -65,7 +66,7 @@ pub fn close(edit book: Ledger, night_text: Str, search_steps: Int = search.defa
     sheet: sheet_lines(night, settled, book.last_date(), balances, book.paid_through()),
   })
 
-  proof recording_carries_forward(settled.payees, (old book).nights, book.nights)
+  proof recording_carries_forward(settled.payees, (old book).nights, book.nights, book.payrolls)
 }
 
 spec fn are_recorded(payees: [Payee], entries: [Entry]) -> Bool {
@@ -79,15 +80,20 @@ spec fn are_recorded(payees: [Payee], entries: [Entry]) -> Bool {
 }
 
 // Each payee's balance goes from what they brought to what they carry, and nobody else's changes.
-spec fn is_carried_forward(payees: [Payee], before: [ClosedNight], after: [ClosedNight]) -> Bool {
+spec fn is_carried_forward(
+  payees: [Payee],
+  before: [ClosedNight],
+  after: [ClosedNight],
+  payrolls: [Payroll],
+) -> Bool {
   (every payee in payees {
-    owed_cents(before, payee.person) == payee.brought_forward.units
-      and owed_cents(after, payee.person)
+    owed_cents(before, payrolls, payee.person) == payee.brought_forward.units
+      and owed_cents(after, payrolls, payee.person)
         == payee.brought_forward.units + payee.earned.units - payee.paid.units
   })
     and (every person: Text {
       payees.any(payee => payee.person == person)
-        or owed_cents(after, person) == owed_cents(before, person)
+        or owed_cents(after, payrolls, person) == owed_cents(before, payrolls, person)
     })
 }
 
@@ -110,15 +116,20 @@ fn entry_for(payee: Payee) -> Entry {
   }
 }
 
-proof fn recording_carries_forward(payees: [Payee], before: [ClosedNight], after: [ClosedNight]) {
+proof fn recording_carries_forward(
+  payees: [Payee],
+  before: [ClosedNight],
+  after: [ClosedNight],
+  payrolls: [Payroll],
+) {
   require after.size == before.size + 1 and after[..before.size] == before
   require are_recorded(payees, after[before.size].entries)
   require every payee in payees {
-    payee.brought_forward.units == owed_cents(before, payee.person)
+    payee.brought_forward.units == owed_cents(before, payrolls, payee.person)
   }
 
   require every payee in payees { payees.count(each => each.person == payee.person) == 1 }
-  claim is_carried_forward(payees, before, after)
+  claim is_carried_forward(payees, before, after, payrolls)
 
   entries = after[before.size].entries
 

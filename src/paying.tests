@@ -8,6 +8,8 @@ import ./search
 // In the order that a statement lists them.
 const names = ["ana", "Ben", "Cy"]
 
+const search_steps = search.default_steps / 1000
+
 // Each holds one amount for each name.
 data ModelNight { day: Int, cash: List<Int>, card: List<Int>, handed: List<Int> }
 data ModelPayroll { day: Int, short: List<Int>, pay: List<Int>, printed: List<Text> }
@@ -61,10 +63,15 @@ fn Model.payroll(self, day: Int) -> ModelPayroll {
   ModelPayroll { day, short: shorts, pay: pays, printed }
 }
 
+fn last_sheet(book: Ledger) -> List<Text> { book.nights[book.nights.size - 1].sheet }
+
+fn from_envelopes(lines: [Text]) -> [Text] {
+  lines[(lines.find("Envelopes") else panic("a sheet lists its envelopes"))..]
+}
+
 // What the sheet says that the person's envelope held.
 fn handed(lines: [Text], name: Str) -> Int {
-  start = lines.find("Envelopes") else panic("a sheet lists its envelopes")
-  row = lines[start..].first_where(line => line.starts_with("  {name} ")) else return 0
+  row = from_envelopes(lines).first_where(line => line.starts_with("  {name} ")) else return 0
   (Money.read(cells(row)[4]) else panic("expected an amount")).units
 }
 
@@ -81,7 +88,6 @@ fn close_night(edit book: Ledger, edit model: Model, edit rng: random.Rng) {
     date {january(day)}
     role server 1
     tips dinner 17:00-23:00 {amount(cash.sum())}
-    card dinner {amount(card.sum())}
     drawer 5 x {[0, 1, 2, 20][rng.below(4)]}
     """
 
@@ -89,8 +95,13 @@ fn close_night(edit book: Ledger, edit model: Model, edit rng: random.Rng) {
     if is_working[person] { text.add("\nshift {name} server 17:00-23:00") }
   }
 
-  closing.close(edit book, text, search.default_steps / 1000)
-  lines = book.nights[book.nights.size - 1].sheet
+  var cash_only = copy book
+  closing.close(edit cash_only, text, search_steps)
+  closing.close(edit book, "{text}\ncard dinner {amount(card.sum())}", search_steps)
+  lines = last_sheet(book)
+
+  // Card tips never change an envelope.
+  expect from_envelopes(lines) == from_envelopes(last_sheet(cash_only))
   model.nights.push(ModelNight { day, cash, card, handed: names.map(name => handed(lines, name)) })
   expect lines.filter(line => line.starts_with("Payroll"))
     == model.payrolls.last_items(1).map(last => "Payroll is paid through {january(last.day)}.")

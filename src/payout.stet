@@ -88,6 +88,26 @@ pub fn settle(
     }
   }
 
+  // Card tips are shared by the same rules, apart from the cash.
+  claim if succeeds {
+    people = result.payees.map(payee => payee.person)
+    result.card_splits.size == night.card_periods.size and every at, period in night.card_periods {
+      is_fair_split(result.card_splits[at], period, night.shifts, people)
+    }
+  }
+
+  claim if succeeds {
+    every payee in result.payees {
+      payee.card.units == earned_cents(payee.person, result.card_splits)
+        and payee.card.units <= tips_while_working(payee.person, night.card_periods, night.shifts)
+    }
+  }
+
+  claim if succeeds {
+    result.payees.sum(payee => payee.card.units)
+      == night.card_periods.sum(period => period.tips.units)
+  }
+
   // Nobody is paid twice.
   claim if succeeds {
     people = result.payees.map(payee => payee.person)
