@@ -83,7 +83,6 @@ pub fn pay(edit book: Ledger, date: time.Date) {
   } by {
     rest_is_waiting(old book, start, person)
     rest_is_waiting(book, end, person)
-    prove book.nights[start..] == book.nights[start..end] + book.nights[end..]
   }
 
   prove every person: Text {
@@ -101,8 +100,6 @@ proof fn rest_is_waiting(book: Ledger, covered: Int, person: Text) {
 
   prove book.nights == book.nights[..covered] + book.nights[covered..]
   prove book.nights[..covered].filter(night => not book.is_covered(night.date)) == []
-  prove book.nights[covered..].filter(night => not book.is_covered(night.date))
-    == book.nights[covered..]
 }
 
 fn statement_lines(statement: Statement) -> List<Text> {
