@@ -33,3 +33,19 @@ close 'for (i = 0; i < 100; i++) printf "tips p%d 12:00-22:00 %.2f\n", i, 3000 +
 
 "$PROGRAM" balances > balances
 grep -q '^Balances after 2027-01-13$' balances
+
+# The same two thousand, with card tips in each period and an empty drawer but for one note.
+close 'for (i = 0; i < 100; i++) printf "tips p%d 12:00-22:00 10\ncard p%d 9999990\n", i, i
+  for (i = 0; i < 2000; i++) printf "shift P%d server 11:00-%d:%02d\n", i, 13 + i % 9, i % 60
+  print "drawer 1 x 1"'
+
+# One payroll pays every card tip, and leaves nobody short until it's removed.
+"$PROGRAM" balances > unpaid
+"$PROGRAM" pay 2027-01-14 > statement
+[ "$(grep -c '^  P[0-9]' statement)" -eq 2000 ]
+grep -q '^  Total .* 999999000.00  *[0-9.]*$' statement
+"$PROGRAM" payroll 2027-01-14 | diff statement -
+"$PROGRAM" balances > balances
+if grep -v '^  Total' balances | grep ' short$'; then exit 1; fi
+"$PROGRAM" unpay 2027-01-14 > out
+"$PROGRAM" balances | diff unpaid -
