@@ -21,8 +21,8 @@ None.
    both spellings follows the rule below.
 10. The sheet's lines about a late date and new names never change anyone's share, envelope or
     balance.
-11. No tip is paid twice or lost. All that I've earned, in cash and on cards, equals my envelopes, my
-    recorded Pay, my card tips still waiting and my balance, added together.
+11. No tip is paid twice or lost. All that I've earned, in cash and on cards, equals my envelopes,
+    my recorded Pay, my card tips still waiting and my balance, added together.
 12. Payroll never puts me over, or further over. Being over never reduces my card tips.
 13. Card tips never change an envelope or a balance.
 14. A payroll is recorded whole or not at all, and no night is in two. A night that a payroll covers
@@ -41,7 +41,8 @@ None.
   less. Between other fills that are equally close, the search keeps the first that it finds.
 - A no-break space counts as a space anywhere in the file.
 - If a ledger already has two spellings of one person, the first is used. The second is paid what
-  it's owed in an envelope or a payroll row of its own, and an overpayment to it is never taken back.
+  it's owed in an envelope or a payroll row of its own, and an overpayment to it is never taken
+  back.
 - Someone with a shift is new to the ledger if no closed night has them, even if they earn nothing
   tonight. Someone who is even isn't new. Each is listed once, spelled and ordered as under Envelopes.
 - The program never reads the clock, and refuses no date for being too late.

@@ -2,7 +2,7 @@
 
 Shares a restaurant's tips by period, role and hours, and fills the envelopes from the notes and
 coins that are really in the drawer. What each person ends up over or short adjusts their next
-envelope.
+envelope. Card tips are shared in the same way, and are paid by payroll.
 
 Build it with `stet build`, and copy tmp/main to a folder on your PATH as `tippool`.
 
@@ -38,8 +38,42 @@ only check on a date that's too late, so the ledger's first night has none.
 "New to the ledger" lists those with a shift tonight who are in no closed night. The ledger's first
 night has no such line.
 
+While any payroll is recorded, the last of these lines names the latest, as in "Payroll is paid
+through 2027-01-08."
+
 The exit code is 1 if the night or the request is refused, 2 for a wrong command line or a file
 that can't be read or saved, and 3 if the command was carried out but its output was lost.
+
+## Payroll
+
+    tippool payroll 2027-01-10   # print the statement, and record nothing
+    tippool pay 2027-01-10       # print the same statement, and record the payroll
+    tippool unpay 2027-01-10     # take back the latest payroll
+
+A payroll covers the closed nights, up to and including its date, that no recorded payroll covers.
+Its date has to be one of them. Once it's recorded, `payroll` with that date prints its statement
+again, and its nights can't be undone.
+
+    Payroll for 2027-01-09 to 2027-01-10
+      Name   Brought    Cash  Handed  Short    Card     Pay
+      Ana       0.00   94.00   95.00   0.00  188.00  188.00
+      Ben       6.00   34.00   40.00   0.00   68.00   68.00
+      Cy       10.00   43.00   50.00   3.00   86.00   89.00
+      Total    16.00  171.00  185.00   3.00  342.00  345.00
+
+| Column | Meaning |
+|-|-|
+| Brought | Your balance before those nights. |
+| Cash, Card | Your shares in those nights. |
+| Handed | What your envelopes held. |
+| Short | The cash that payroll makes up. A later envelope may have paid some already, so it's the least of your balances after the last of those nights and after each later one, or 0.00 if that's negative. |
+| Pay | Short plus Card. Being over never reduces card tips. |
+
+Each of these balances has every earlier payroll's Short taken off. You're listed if any column
+besides Brought isn't 0.00. `pay` takes your Short off your balance, and `unpay` puts it back.
+
+A ledger from before card tips still opens. But once it has card tips or a payroll, don't use an
+older `tippool` on it: that would ignore them, and drop them when it saves.
 
 ## The night file
 
@@ -49,7 +83,8 @@ Lines may come in any order, and `#` begins a comment.
 |-|-|
 | `date 2027-01-08` | The day on which the night began. It has to be later than the last one closed. |
 | `role busser 0.5` | What a minute in this role counts for. With a weight of 0, it takes no share. |
-| `tips dinner 17:00-23:00 641.35` | A period and its tips. |
+| `tips dinner 17:00-23:00 641.35` | A period and its cash tips, which may be 0. |
+| `card dinner 300.03` | Optional: the card tips of a period that has a `tips` line. |
 | `shift Mary Ann server 18:00-00:30` | Who worked, in which role and when. A person may have several. |
 | `drawer 20 x 31` | The value of a note or coin, and how many there are. |
 | `max-over 5.00` | Optional: how much more than is due an envelope may hold. This is the default. |
@@ -68,9 +103,10 @@ and roles match in the same way.
 
 **Shares.** Your points for a period are the minutes you worked inside it times your role's weight,
 and its tips are divided by points. Shares are rounded down to the cent, and the cents left go to
-those who lost the most by that.
+those who lost the most by that. Card tips are divided separately, by the same points, and appear in
+the period's Card column. They're no part of an envelope or a balance.
 
-**Envelopes.** You're due your shares plus your balance. The search looks for the fill with the
+**Envelopes.** You're due your cash shares plus your balance. The search looks for the fill with the
 least sum of squared differences from what's due, so several small differences beat one large one.
 It stops after a fixed amount of work, about a second. The sheet's last line says whether the fill
 is exact, the closest possible, or only the closest found.
@@ -79,22 +115,40 @@ is exact, the closest possible, or only the closest found.
 
 Proved, for any night once it has been read:
 
-- It's refused only if its date isn't later than every closed night's, or a period has tips and
-  nobody with a weight above 0 worked then. No drawer or balance gets it refused.
+- It's refused only if its date isn't later than every closed night's, or a period has tips, in
+  cash or on cards, and nobody with a weight above 0 worked then. No drawer or balance gets it
+  refused.
 - Cash paid plus cash retained equals the opening cash, in total and for each note and coin.
 - Nobody has a share of a period they didn't work. A period's shares add up to its tips, and each
   is less than a cent from that person's exact part by minutes and weight, out of all the shifts.
 - Each person earns the sum of their own shares, and what the staff earn adds up to the night's
   tips.
+- Those rules on shares hold for cash and for card tips, each by itself.
 - Everyone who worked or is owed money has exactly one envelope, and starts from their own balance.
-- A balance is all that the ledger says a person earned, less all that it says they were paid.
-- Closing records the date, earnings and payments of the same payout that the sheet is made from.
-  What you carry from it is your new balance, and what you bring to the next night. The balance of
-  someone who isn't on the sheet stays as it was.
-- The list of new names has just those who have a shift and are in no closed night, once each.
+- A balance is all the cash that the ledger says a person earned, less all that it says they were
+  handed, and less their Short in each payroll.
+- Closing records the date, earnings, card shares and payments of the same payout that the sheet is
+  made from. What you carry from it is your new balance, and what you bring to the next night if no
+  payroll is recorded or removed first. The balance of someone who isn't on the sheet stays as it
+  was.
+- The list of new names has just those who have a shift and are in no closed night or payroll,
+  once each.
 - The ledger never has a date twice, and closing a night doesn't change an earlier one.
-- The ledger's JSON reads back as just the nights that were written. Only `close` and `undo` change
-  a file, each by one update, and neither succeeds unless that update did.
+- The ledger's JSON reads back as just the nights and payrolls that were written. Only `close`,
+  `undo`, `pay` and `unpay` change a file, each by one update, and none succeeds unless that update
+  did.
+
+Proved of payroll, for any ledger:
+
+- Paying is refused just when the date isn't a closed night, or a payroll already covers it. No
+  night is in two payrolls, and a night that's just been closed is in none.
+- Brought, Cash, Handed, Short and Card are as the table above says. Everyone who has an amount
+  besides Brought is listed once, and nobody else is.
+- No tip is paid twice or lost by paying: it takes just your Short off your balance, and just your
+  Card off your card tips that are waiting.
+- Paying never puts you over, or further over, even if the later nights are then undone.
+- A night that a payroll covers can't be undone. Closing or undoing a night changes no payroll.
+  Paying adds one payroll, removing one takes away just the latest, and neither changes a night.
 
 The proofs start from the night as it was read, and end before its numbers are put into text. They
 cover the runs that finish, and don't rule out the program stopping on an error of its own.
@@ -116,6 +170,11 @@ Only tested:
   line of the sheets of generated nights, with up to 14 people, is audited to the cent.
 - That a shift with the same start and end is refused, when the sheet warns of a date or of new
   names, and the order of those names.
-- That `close` saves and prints the night that it worked out, and that a night is saved whole or not
-  at all, through crashes, power cuts and two runs at once.
-- That a valid night runs to the end, even with the largest amounts or 2,000 people.
+- That card tips never change an envelope, and that a `card` line gets its own period's hours.
+- Printing a statement, with its Pay column, its order and its Total, and the sheet's line about
+  payroll. Generated runs of closing, undoing, paying and removing are compared with a model of the
+  rules. After each step, all that someone has earned has to equal their envelopes, their recorded
+  Pay, their card tips still waiting and their balance.
+- That `close` and `pay` save and print what they worked out, and that a night or a payroll is saved
+  whole or not at all, through crashes, power cuts and two runs at once.
+- That a valid night or payroll runs to the end, even with the largest amounts or 2,000 people.
