@@ -2,15 +2,23 @@
 
 ## Open questions for the owner
 
-None.
+Should the minutes that `min-shift` adds earn in a period that the person didn't work at all? Say
+Ben works 16:00-16:45, and dinner starts at 17:00. With `min-shift 120` he counts until 18:00, which
+would give him an hour of dinner's tips. But SPEC.md says that nobody shares in tips from a period
+they didn't work (rule 3), and the ticket doesn't lift that. So for now he gets nothing from dinner
+and isn't in its table, and his shift earns for less than the two hours that were promised. To pay
+him for that hour, rule 3 and SPEC.md would have to change.
 
 ## Rules that must always hold
 
 1. The envelopes never use more of a note or coin than the drawer holds.
 2. Cash paid plus cash retained equals the opening cash exactly.
-3. Nobody shares in tips from a period they didn't work, in cash or on cards.
+3. Nobody shares in tips from a period they didn't work, in cash or on cards. Minutes that
+   `min-shift` adds aren't work, so they earn only in a period where I really worked a minute or
+   more.
 4. Every cent of a period's tips goes to someone, and each share is within a cent of that person's
-   exact part by minutes worked and role weight. That holds for cash and for cards, each by itself.
+   exact part by role weight and minutes, worked or added. That holds for cash and for cards, each
+   by itself.
 5. Whatever I'm over or short is carried forward: my balance is all the cash that I've earned, less
    all that I've been handed, and less my Short in each recorded payroll.
 6. A night is recorded once, and whole or not at all.
@@ -27,6 +35,8 @@ None.
 13. Card tips never change an envelope or a balance.
 14. A payroll is recorded whole or not at all, and no night is in two. A night that a payroll covers
     can't be undone, and undoing a later one changes no payroll.
+15. No minute of mine counts twice in a period, whether it's worked or added.
+16. A night where no minutes are added gets the same sheet as it would with no `min-shift` line.
 
 ## Other rules
 
@@ -50,8 +60,11 @@ None.
   payroll which has since been removed.
 - The name of a person or a period can't hold a span of time, since that's two lines run together.
 - Lines end with LF or CR LF. Any other kind of line break within one is refused, even in a comment.
-- A period with tips, in cash or on cards, is refused if nobody with a weight above 0 worked during
-  it.
+- A period with tips, in cash or on cards, is refused if nobody has any points in it. Added minutes
+  can't save a period that nobody worked.
+- Any of my shifts in a period, even one with a weight of 0, lets my added minutes earn there. They
+  needn't come from that shift.
+- Added minutes that reach my next shift don't join the two. The next one has a minimum of its own.
 - A `card` line of 0 still gives its period the longer title and the Card column.
 - Periods may overlap, as for two tip jars, but need different names. One person's shifts may not.
 - Times are HH:MM on the 24-hour clock. Minutes are counted by the clock face, so the night that
