@@ -34,6 +34,11 @@ pub fn count(word: Str) -> Count {
   fail Mistake { message: "'{word}' isn't a count such as 12, from 0 to {max_amount.units}" }
 }
 
+pub fn minutes(word: Str) -> Minute {
+  if word.parse_digits(10) is some(number) and number <= minutes_per_day { return Minute(number) }
+  fail Mistake { message: "'{word}' isn't whole minutes such as 120, from 0 to {minutes_per_day}" }
+}
+
 pub fn weight(word: Str) -> Weight {
   if is_plain_number(word) and Hundredths.read(word) is some(value) and 0 <= value <= max_weight {
     return value

@@ -19,7 +19,14 @@ pub const max_weight: Hundredths = 1_000_000
 pub type Weight = Hundredths where 0 <= it <= max_weight
 
 pub data Period { name: Text, span: Span, tips: Amount }
-pub data Shift { person: Text, role: Text, weight: Weight, span: Span }
+
+pub data Shift {
+  person: Text,
+  role: Text,
+  weight: Weight,
+  span: Span,         // When they really worked.
+  added: Minute = 0,  // How many minutes after its end count too, since it was short.
+}
 
 pub data Night {
   date: time.Date,

@@ -3,8 +3,9 @@ import time
 import unicode
 import ./cash { Stack }
 import ./fields { ClockTime, Mistake }
+import ./min_shift
 import ./money { Amount, Money, max_amount }
-import ./night { Night, Period, Shift, Weight }
+import ./night { Minute, Night, Period, Shift, Weight, minutes_per_day }
 
 const default_day_start = 5 * 60
 const default_max_over: Amount = 5
@@ -17,6 +18,7 @@ table Keyword | word: Str    | operands: Str               | pass: Int {
   date        | "date"       | "YYYY-MM-DD"                | 1
   day_starts  | "day-starts" | "HH:MM"                     | 1
   max_over    | "max-over"   | "AMOUNT"                    | 1
+  min_shift   | "min-shift"  | "MINUTES"                   | 1
   role        | "role"       | "ROLE WEIGHT"               | 1
   tips        | "tips"       | "PERIOD HH:MM-HH:MM AMOUNT" | 2
   shift       | "shift"      | "PERSON ROLE HH:MM-HH:MM"   | 2
@@ -32,6 +34,7 @@ type Draft {
   date: time.Date? = none,
   day_start: ClockTime? = none,
   max_over: Amount? = none,
+  min_shift: Minute? = none,
   roles: Map<Text, Role> = Map(),
   periods: Map<Text, Period> = Map(),
   card_periods: Map<Text, Period> = Map(),
@@ -58,11 +61,12 @@ pub fn parse(text: Str, known_people: [Text] = []) -> Night {
 
   date = draft.date else fail missing(:date)
   if draft.drawer.is_empty() { fail missing(:drawer) }
+  day_end = (draft.day_start else default_day_start) + minutes_per_day
   Night {
     date,
     periods: draft.periods.values(),
     card_periods: draft.card_periods.values(),
-    shifts: draft.shifts,
+    shifts: min_shift.top_up(draft.shifts, draft.min_shift else 0, day_end),
     drawer: draft.drawer.sorted_by(stack => -stack.value.units),
     max_over: draft.max_over else default_max_over,
   }
@@ -139,6 +143,10 @@ fn Draft.add(edit self, line: Line) {
     (:max_over, [amount]) => {
       if @max_over is not none { fail repeated("max-over") }
       @max_over = fields.amount(amount)
+    }
+    (:min_shift, [minutes]) => {
+      if @min_shift is not none { fail repeated("min-shift") }
+      @min_shift = fields.minutes(minutes)
     }
     (:role, [name, weight]) => @add_role(name, weight)
     (:drawer, [value, "x" | "X", count]) => @add_stack(value, count)

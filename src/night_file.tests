@@ -111,6 +111,16 @@ test "a mistake is reported with its line" {
   expect parse("role server 1") fails Invalid { line_number: none, message: "there's no date line" }
 }
 
+test "min-shift is given once, in whole minutes from 0 to 1440" {
+  expect complaint("min-shift {each(0, 1, 1440)}") == "accepted"
+  value =
+    each("1441", "-1", "-0", "+5", "1.5", "120.0", "2:00", "2h", "1e2", "99999999999999999999")
+  expect complaint("min-shift {value}")
+    == "3: '{value}' isn't whole minutes such as 120, from 0 to 1440"
+  expect complaint("min-shift {each("", "2 hours")}") == "3: expected min-shift MINUTES"
+  expect complaint("min-shift 0\nMin-Shift 0") == "4: min-shift is given twice"
+}
+
 test "a card line names a period in any spelling, from anywhere in the file" {
   night = parse("""
     Card LATE\u{2013}night  Bar 90.5
@@ -163,6 +173,7 @@ const whole_night = [
   "date 2027-01-08",
   "day-starts 03:00",
   "max-over 2",
+  "min-shift 360",
   "role server 1",
   "tips jar 1 04:00-15:00 100",
   "tips tables 10-19 at 17:00 17:00-22:00 30",

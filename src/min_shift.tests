@@ -1,0 +1,42 @@
+import ./fields { clock_text }
+import ./night_file
+
+// Each of `work` is a person and a span. Returns the time until which each one counts.
+fn counted_until(work: [Str], settings: Str = "min-shift 120") -> Text {
+  shifts = work.map(each => "shift {each.replace(" ", " server ")}\n").join("")
+  night = night_file.parse("date 2027-01-08\nrole server 1\ndrawer 1 x 0\n{shifts}{settings}")
+  night.shifts.map(shift => clock_text(shift.span.end + shift.added)).join(" ")
+}
+
+test "only a shift that's shorter than the minimum gets more minutes" {
+  expect counted_until(["Ana 17:00-17:45", "Ben 17:00-18:59", "Cy 17:00-19:00", "Di 17:00-19:01"])
+    == "19:00 19:00 19:00 19:01"
+}
+
+test "a minimum of 0 adds nothing, and is the default" {
+  expect counted_until(["Ana 17:00-17:01"], each("min-shift 0", "")) == "17:01"
+}
+
+test "shifts with no gap count as one, in any order and spelling" {
+  expect counted_until(["Ana 17:20-17:40", "ANA 17:40-18:00", "ana 17:00-17:20"])
+    == "17:40 19:00 17:20"
+  expect counted_until(["Ana 17:00-22:00", "Ana 22:00-22:30"]) == "22:00 22:30"
+}
+
+test "added minutes stop at the next shift, which has a minimum of its own" {
+  expect counted_until(["Ana 18:30-18:40", "Ana 17:00-17:30", "Ana 17:31-18:00"])
+    == "20:30 17:31 18:30"
+}
+
+test "someone else's shift neither joins mine nor stops its added minutes" {
+  expect counted_until(["Ana 16:00-17:00", "Ben 17:00-17:30", "Cy 18:00-21:00"])
+    == "18:00 19:00 21:00"
+}
+
+test "added minutes pass midnight, and stop when the day ends" {
+  expect counted_until(["Ana 23:30-24:00", "Ben 04:00-04:20", "Cy 04:30-05:00"])
+    == "01:30 05:00 05:00"
+  expect counted_until(["Ana 23:00-23:30"], "min-shift 120\nday-starts 00:00") == "00:00"
+  expect counted_until(["Ana 23:59-00:01", "Ben 23:00-23:01"], "min-shift 1440\nday-starts 23:59")
+    == "23:59 23:59"
+}
