@@ -43,6 +43,10 @@ pub fn Span.shared_minutes(self, other: Span) -> Minute {
   max(min(@end, other.end) - max(@start, other.start), 0)
 }
 
+pub fn Shift.added_minutes_in(self, period: Span) -> Minute {
+  max(min(@span.end + @added, period.end) - max(@span.end, period.start), 0)
+}
+
 // Returns everyone who worked, once each, in the order that breaks ties.
 pub fn Night.crew(self) -> List<Text> {
   claim every shift in @shifts { result.has(shift.person) }

@@ -1,4 +1,4 @@
-// Shares out one period's tips, in proportion to minutes worked times role weight.
+// Shares out one period's tips, in proportion to minutes, worked or added, times role weight.
 import ./money { Money }
 import ./night { Period, Shift }
 
@@ -10,9 +10,10 @@ pub data Share { person: Text, points: Points, amount: Money }
 // How a period's tips were shared. There's a share for each of the crew, even if it's 0.
 pub data Split { period: Period, shares: List<Share> }
 
-// A period has tips, and nobody in a role with any weight worked during it.
+// A period has tips, and nobody has any points in it.
 pub data NobodyToShare { period: Text }
 
+// Added minutes aren't work.
 pub spec fn worked_in(person: Text, period: Period, shifts: [Shift]) -> Bool {
   any shift in shifts {
     shift.person == person
@@ -21,24 +22,34 @@ pub spec fn worked_in(person: Text, period: Period, shifts: [Shift]) -> Bool {
   }
 }
 
-spec fn exact_shift_points(shift: Shift, period: Period) -> Int {
-  minutes = min(shift.span.end, period.span.end) - max(shift.span.start, period.span.start)
-  if minutes > 0 { shift.weight.units * minutes } else { 0 }
+// A shift counts as if it had ended after its added minutes, in a period that its person worked in.
+spec fn counted_minutes(shift: Shift, period: Period, shifts: [Shift]) -> Int {
+  end = shift.span.end + shift.added
+  minutes = min(end, period.span.end) - max(shift.span.start, period.span.start)
+  if minutes > 0 and worked_in(shift.person, period, shifts) { minutes } else { 0 }
+}
+
+spec fn exact_shift_points(shift: Shift, period: Period, shifts: [Shift]) -> Int {
+  shift.weight.units * counted_minutes(shift, period, shifts)
 }
 
 spec fn exact_points(person: Text, period: Period, shifts: [Shift]) -> Int {
-  shifts.sum(shift => if shift.person == person { exact_shift_points(shift, period) } else { 0 })
+  shifts.sum(shift => if shift.person == person {
+    exact_shift_points(shift, period, shifts)
+  } else {
+    0
+  })
 }
 
 // The points of every shift, whoever worked it.
 spec fn pool_points(period: Period, shifts: [Shift]) -> Int {
-  shifts.sum(shift => exact_shift_points(shift, period))
+  shifts.sum(shift => exact_shift_points(shift, period, shifts))
 }
 
-// The period has no tips, or someone with a weight above 0 worked during it.
+// The period has no tips, or a shift with a weight above 0 has minutes that count in it.
 pub spec fn can_be_shared(period: Period, shifts: [Shift]) -> Bool {
   period.tips == 0 or any shift in shifts {
-    shift.weight > 0 and shift.span.start < period.span.end and period.span.start < shift.span.end
+    shift.weight > 0 and counted_minutes(shift, period, shifts) > 0
   }
 }
 
@@ -76,19 +87,23 @@ pub spec fn earned_cents(person: Text, splits: [Split]) -> Int {
 }
 
 fn shift_points(shift: Shift, period: Period) -> Points {
-  Points.units(shift.weight.units * shift.span.shared_minutes(period.span))
+  minutes = shift.span.shared_minutes(period.span) + shift.added_minutes_in(period.span)
+  Points.units(shift.weight.units * minutes)
 }
 
+// Added minutes alone never get someone a share of a period.
 fn person_points(person: Text, period: Period, shifts: [Shift]) -> Points {
   claim result >= 0 and result.units == exact_points(person, period, shifts)
   claim result == 0 or worked_in(person, period, shifts)
 
-  var points: Points = 0
+  var points: Points = 0, has_worked = false
   for shift in shifts {
-    if shift.person == person { points += shift_points(shift, period) }
+    if shift.person != person { continue }
+    points += shift_points(shift, period)
+    if shift.span.shared_minutes(period.span) > 0 { has_worked = true }
   }
 
-  points
+  if has_worked { points } else { 0 }
 }
 
 // Each share is rounded down, and the cents that are left go to those who lost the most by that, or
@@ -222,9 +237,13 @@ proof fn crew_holds_the_pool(period: Period, shifts: [Shift], crew: [Text]) {
   sum_by_rows_or_columns(
     crew,
     shifts,
-    (person, shift) => if shift.person == person { exact_shift_points(shift, period) } else { 0 },
+    (person, shift) => if shift.person == person {
+      exact_shift_points(shift, period, shifts)
+    } else {
+      0
+    },
     person => exact_points(person, period, shifts),
-    shift => exact_shift_points(shift, period),
+    shift => exact_shift_points(shift, period, shifts),
   )
 }
 

@@ -138,11 +138,16 @@ fn period_section(split: Split, cards: read Split?, shifts: [Shift]) -> Text {
 
 // Returns text such as "120 x 1 server + 60 x 0.5 host", which is empty if they weren't there.
 fn work_text(person: Text, period: Period, shifts: [Shift]) -> Text {
+  own = shifts.filter(shift => shift.person == person)
+  if own.all(shift => shift.span.shared_minutes(period.span) == 0) { return "" }
+
   var terms = List<Text>()
-  for shift in shifts.filter(shift => shift.person == person).sorted_by(shift => shift.span.start) {
+  for shift in own.sorted_by(shift => shift.span.start) {
     minutes = shift.span.shared_minutes(period.span)
+    added = shift.added_minutes_in(period.span)
     weight = shift.weight.text().without_trailing_zeros()
     if minutes > 0 { terms.push("{minutes} x {weight} {shift.role}") }
+    if added > 0 { terms.push("{added} x {weight} {shift.role} (added)") }
   }
 
   terms.join(" + ")
