@@ -18,9 +18,17 @@ table Role | weight_text: Str | hundredths: Int {
 }
 
 // Times are in minutes since the night's first midnight, and amounts are in cents.
-data Work { person: Int, role: Role, start: Int, end: Int }
+data Work { person: Int, role: Role, start: Int, end: Int, is_added: Bool = false }
 data Pool { name: Text, start: Int, end: Int, tips: Int, card: Int? }
-data Entered { day: Int, work: List<Work>, pools: List<Pool>, drawer: Drawer, max_over: Int }
+
+data Entered {
+  day: Int,
+  work: List<Work>,
+  pools: List<Pool>,
+  drawer: Drawer,
+  max_over: Int,
+  min_shift: Int,
+}
 
 // What the auditor remembers from the earlier sheets. Someone who has been on none has no balance.
 data Memory { last_day: Int? = none, owed: Map<Int, Int> = Map() }
@@ -51,7 +59,9 @@ fn draw_entered(edit rng: random.Rng, day: Int, staff: Int, memory: Memory) -> E
 
   max_over = [0, 3, 500, 500, 2500][rng.below(5)]
   most = pools.sum(pool => pool.tips) + max(memory.owed.values().max() else 0, 0) + max_over
-  Entered { day, work, pools, drawer: full_size.draw_drawer(edit rng, staff, most), max_over }
+  drawer = full_size.draw_drawer(edit rng, staff, most)
+  min_shift = [0, 0, 120, rng.below(400), rng.below(1441)][rng.below(5)]
+  Entered { day, work, pools, drawer, max_over, min_shift }
 }
 
 fn amount(cents: Int) -> Text { "{Money.units(cents)}" }
@@ -83,6 +93,7 @@ fn Entered.text(self, edit rng: random.Rng, memory: Memory) -> Text {
   var lines = Role.all.map(role => "role {role.name} {role.weight_text}")
   lines.push("date {date_text(@day)}")
   if @max_over != 500 { lines.push("max-over {amount(@max_over)}") }
+  if @min_shift != 0 { lines.push("min-shift {@min_shift}") }
   for pool in @pools {
     lines.push("tips {pool.name} {clock(pool.start)}-{clock(pool.end)} {amount(pool.tips)}")
     if pool.card is some(card) { lines.push("card {pool.name} {amount(card)}") }
@@ -111,6 +122,47 @@ fn Work.minutes_in(self, pool: Pool) -> Int {
   }
 
   minutes
+}
+
+// Follows one person through the day, a minute at a time. Returns their shifts and their stretches
+// of added minutes, in order of time.
+fn Entered.day_of(self, person: Int) -> List<Work> {
+  own = @work.filter(each => each.person == person)
+  var day = List<Work>(), came_in = 0, was_working = false
+  for minute in 300..300 + 1440 {
+    now = own.first_where(each => each.start <= minute < each.end)
+    if now is some(work) {
+      if not was_working { came_in = minute }
+      if minute == work.start { day.push(work) }
+    } else if day.last() is some(last) and minute < came_in + @min_shift {
+      if was_working {
+        day.push(Work { ..last, start: minute, end: minute + 1, is_added: true })
+      } else {
+        day[day.size - 1].end += 1
+      }
+    }
+
+    was_working = now is not none
+  }
+
+  day
+}
+
+// All the minutes, worked or added, of those who really worked in the period.
+fn Entered.counted_in(self, pool: Pool) -> List<Work> {
+  var counted = List<Work>()
+  for person in 0..names.size {
+    if @work.any(each => each.person == person and each.minutes_in(pool) > 0) {
+      counted.extend(@day_of(person))
+    }
+  }
+
+  counted
+}
+
+fn Work.term(self, pool: Pool) -> Text {
+  note = if @is_added { " (added)" } else { "" }
+  "{@minutes_in(pool)} x {@role.weight_text} {@role.name}{note}"
 }
 
 fn points(work: [Work], pool: Pool) -> Int {
@@ -163,7 +215,8 @@ fn audit_period(edit reader: Reader, work: [Work], pool: Pool, edit earned: List
   for person, name in names {
     own = work.filter(each => each.person == person and each.minutes_in(pool) > 0)
     if own.is_empty() { continue }
-    terms = own.map(each => "{each.minutes_in(pool)} x {each.role.weight_text} {each.role.name}")
+    terms = own.map(each => each.term(pool))
+    expect own.sum(each => each.minutes_in(pool)) <= pool.end - pool.start
     own_points = points(own, pool)
     var line = reader.next()
     if pool.card is not none {
@@ -319,7 +372,10 @@ fn audit_sheet(lines: [Text], entered: Entered, edit memory: Memory) -> Ending {
   memory.last_day = entered.day
 
   var earned = List.filled(names.size, 0), left = copy entered.drawer.counts
-  for pool in entered.pools { audit_period(edit reader, entered.work, pool, edit earned) }
+  for pool in entered.pools {
+    audit_period(edit reader, entered.counted_in(pool), pool, edit earned)
+  }
+
   rows = audit_envelopes(edit reader, entered, earned, edit left, edit memory)
   opening = audit_drawer(edit reader, entered.drawer, left, rows.sum(row => row.paid))
   ending = audit_verdict(edit reader, entered, rows, opening)
@@ -352,7 +408,7 @@ fn audit_five_nights(seed: Int, staff: Staff) -> List<Ending> {
     entered = draw_entered(edit rng, day, staff, memory)
     text = entered.text(edit rng, memory)
     if entered.pools.any(
-      pool => pool.tips + (pool.card else 0) > 0 and points(entered.work, pool) == 0
+      pool => pool.tips + (pool.card else 0) > 0 and points(entered.counted_in(pool), pool) == 0
     ) {
       expect close(edit book, text) fails shares.NobodyToShare { .. }
       endings.push(:refused)
