@@ -1,12 +1,76 @@
 // Counts a short shift as a minimum length, by adding minutes after its end.
 import ./night { Minute, Shift }
 
+spec fn is_at_work(person: Text, minute: Int, shifts: [Shift]) -> Bool {
+  any shift in shifts {
+    shift.person == person and shift.span.start <= minute < shift.span.end
+  }
+}
+
+// The person came in at `start`, and has had no gap from then until this shift began.
+spec fn came_in_at(start: Int, shift: Shift, shifts: [Shift]) -> Bool {
+  start <= shift.span.start
+    and not is_at_work(shift.person, start - 1, shifts)
+    and (every minute in start..shift.span.start { is_at_work(shift.person, minute, shifts) })
+}
+
+// The minimum, the day or the gap before the person's next shift is over by this time.
+spec fn must_stop(time: Int, shift: Shift, shifts: [Shift], due_end: Int, day_end: Int) -> Bool {
+  time >= due_end or time >= day_end or any next in shifts {
+    next.person == shift.person and shift.span.end <= next.span.start <= time
+  }
+}
+
+// Minutes are added until they must stop, and no further.
+spec fn is_right(added: Int, shift: Shift, shifts: [Shift], minimum: Int, day_end: Int) -> Bool {
+  end = shift.span.end + added
+  every start: Int {
+    if came_in_at(start, shift, shifts) {
+      must_stop(end, shift, shifts, start + minimum, day_end)
+        and (added == 0 or not must_stop(end - 1, shift, shifts, start + minimum, day_end))
+    }
+  }
+}
+
+// No minute, worked or added, is in two of one person's shifts.
+pub spec fn are_apart(shifts: [Shift]) -> Bool {
+  every at, one in shifts {
+    every other_at, other in shifts {
+      at == other_at
+        or one.person != other.person
+        or one.span.end + one.added <= other.span.start
+        or other.span.end + other.added <= one.span.start
+    }
+  }
+}
+
 // Returns the same shifts, each with its added minutes.
 pub fn top_up(shifts: [Shift], minimum: Minute, day_end: Minute) -> List<Shift> {
+  claim result.size == shifts.size and every at, shift in shifts {
+    result[at] == Shift { ..shift, added: result[at].added }
+      and is_right(result[at].added, shift, shifts, minimum, day_end)
+  }
+
+  // No minute counts twice.
+  claim if are_apart(shifts) { are_apart(result) }
+
+  // A shift never counts for more than the minimum unless it was really that long.
+  claim every shift in result {
+    shift.added == 0 or shift.span.end + shift.added - shift.span.start <= minimum
+  }
+
   shifts.map(shift => Shift { ..shift, added: minutes_to_add(shift, shifts, minimum, day_end) })
 }
 
 fn minutes_to_add(shift: Shift, shifts: [Shift], minimum: Minute, day_end: Minute) -> Minute {
+  claim is_right(result, shift, shifts, minimum, day_end)
+  claim result == 0 or shift.span.end + result - shift.span.start <= minimum
+  claim every next in shifts {
+    if next.person == shift.person and next.span.start >= shift.span.end {
+      shift.span.end + result <= next.span.start
+    }
+  }
+
   if shift.span.end - shift.span.start >= minimum { return 0 }
 
   var latest_end = day_end
@@ -22,6 +86,9 @@ fn minutes_to_add(shift: Shift, shifts: [Shift], minimum: Minute, day_end: Minut
 
 // Shifts of one person with no gap between them count as one, from the first one's start.
 fn unbroken_start(shift: Shift, shifts: [Shift]) -> Minute {
+  claim result <= shift.span.start and not is_at_work(shift.person, result - 1, shifts)
+  claim every minute in result..shift.span.start { is_at_work(shift.person, minute, shifts) }
+
   var start = shift.span.start
   loop {
     earlier = shifts.first_where(

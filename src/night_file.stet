@@ -44,10 +44,14 @@ type Draft {
   drawer: List<Stack> = [],
   total_cash: Amount = 0,
 }
+  claim min_shift.are_apart(@shifts) and @shifts.all(shift => shift.added == 0)
 
 // A name with the same key as one of `known_people` is given that spelling, or the first if there
 // are several.
 pub fn parse(text: Str, known_people: [Text] = []) -> Night {
+  // No minute of one person's counts twice, whether it's worked or added.
+  claim if succeeds { min_shift.are_apart(result.shifts) }
+
   lines = split_lines(text)
   var draft = Draft {
     spellings: Map.of(known_people.reversed(), person => (name_key(person), person)),

@@ -97,7 +97,15 @@ fn person_points(person: Text, period: Period, shifts: [Shift]) -> Points {
   claim result == 0 or worked_in(person, period, shifts)
 
   var points: Points = 0, has_worked = false
-  for shift in shifts {
+  for done, shift in shifts {
+    invariant if worked_in(person, period, shifts) {
+      points.units == shifts[..done].sum(each => if each.person == person {
+        exact_shift_points(each, period, shifts)
+      } else {
+        0
+      })
+    }
+
     if shift.person != person { continue }
     points += shift_points(shift, period)
     if shift.span.shared_minutes(period.span) > 0 { has_worked = true }
