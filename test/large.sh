@@ -49,3 +49,10 @@ grep -q '^  Total .* 999999000.00  *[0-9.]*$' statement
 if grep -v '^  Total' balances | grep ' short$'; then exit 1; fi
 "$PROGRAM" unpay 2027-01-14 > out
 "$PROGRAM" balances | diff unpaid -
+
+# The largest minimum, for two thousand short shifts and for 1,400 shifts with no gap between them.
+close 'print "min-shift 1440\ntips all 05:00-05:00 20010\ndrawer 10 x 2001"
+  for (i = 0; i < 2000; i++) printf "shift P%d server 05:00-06:%02d\n", i, i % 60
+  for (m = 300; m < 1700; m++)
+    printf "shift Ana server %02d:%02d-%02d:%02d\n", m / 60 % 24, m % 60, (m + 1) / 60 % 24, (m + 1) % 60'
+[ "$(grep -c ' x 1 server (added)  *1440.00  *10.00$' sheet)" -eq 2001 ]
