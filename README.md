@@ -88,6 +88,7 @@ Lines may come in any order, and `#` begins a comment.
 | `shift Mary Ann server 18:00-00:30` | Who worked, in which role and when. A person may have several. |
 | `drawer 20 x 31` | The value of a note or coin, and how many there are. |
 | `max-over 5.00` | Optional: how much more than is due an envelope may hold. This is the default. |
+| `min-shift 120` | Optional: a shorter shift counts as this many minutes, from 0 to 1440. The default is 0. |
 | `day-starts 05:00` | Optional: earlier times than this are after midnight. This is the default. |
 
 A shift that starts and ends at the same written time is refused, so leave out someone who is off.
@@ -106,6 +107,15 @@ and its tips are divided by points. Shares are rounded down to the cent, and the
 those who lost the most by that. Card tips are divided separately, by the same points, and appear in
 the period's Card column. They're no part of an envelope or a balance.
 
+**Short shifts.** On a night with `min-shift 120`, 17:00-17:45 counts as 17:00-19:00. The added
+minutes earn points at that shift's weight, in cash and on cards, and have a term of their own:
+
+    Ben    45 x 1 server + 75 x 1 server (added)  120.00  25.00
+
+Your shifts with no gap between them count as one, from the first one's start, and the added minutes
+take the last one's role. They stop when your next shift begins or the day ends. They earn only in a
+period where you really worked, so if you go home before dinner starts, you get none of its tips.
+
 **Envelopes.** You're due your cash shares plus your balance. The search looks for the fill with the
 least sum of squared differences from what's due, so several small differences beat one large one.
 It stops after a fixed amount of work, about a second. The sheet's last line says whether the fill
@@ -116,11 +126,14 @@ is exact, the closest possible, or only the closest found.
 Proved, for any night once it has been read:
 
 - It's refused only if its date isn't later than every closed night's, or a period has tips, in
-  cash or on cards, and nobody with a weight above 0 worked then. No drawer or balance gets it
-  refused.
+  cash or on cards, and nobody has any points in it. No drawer or balance gets it refused.
 - Cash paid plus cash retained equals the opening cash, in total and for each note and coin.
-- Nobody has a share of a period they didn't work. A period's shares add up to its tips, and each
-  is less than a cent from that person's exact part by minutes and weight, out of all the shifts.
+- Nobody has a share of a period they didn't really work, whatever minutes were added. A period's
+  shares add up to its tips, and each is less than a cent from that person's exact part by weight
+  and minutes, worked or added, out of all the shifts.
+- No minute of yours counts twice in a period, whether it's worked or added.
+- Given the minimum and the day's end, each shift gets just the added minutes that "Short shifts"
+  describes. Reading those two from the file is only tested.
 - Each person earns the sum of their own shares, and what the staff earn adds up to the night's
   tips.
 - Those rules on shares hold for cash and for card tips, each by itself.
@@ -170,6 +183,8 @@ Only tested:
   line of the sheets of generated nights, with up to 14 people, is audited to the cent.
 - That a shift with the same start and end is refused, when the sheet warns of a date or of new
   names, and the order of those names.
+- The sheet's terms for added minutes, and that a night with none gets the same sheet as it would
+  with no `min-shift` line.
 - That card tips never change an envelope, and that a `card` line gets its own period's hours.
 - Printing a statement, with its Pay column, its order and its Total, and the sheet's line about
   payroll. Generated runs of closing, undoing, paying and removing are compared with a model of the
