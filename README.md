@@ -125,31 +125,29 @@ is exact, the closest possible, or only the closest found.
 
 Proved, for any night once it has been read:
 
-- It's refused only if its date isn't later than every closed night's, or a period has tips, in
-  cash or on cards, and nobody has any points in it. No drawer or balance gets it refused.
+- A night is refused for just two reasons: its date isn't later than the last one closed, or a
+  period has tips and nobody has any points in it. No drawer or balance gets it refused.
 - Cash paid plus cash retained equals the opening cash, in total and for each note and coin.
-- Nobody has a share of a period they didn't really work, whatever minutes were added. A period's
-  shares add up to its tips, and each is less than a cent from that person's exact part by weight
-  and minutes, worked or added, out of all the shifts.
-- No minute of yours counts twice in a period, whether it's worked or added.
-- Given the minimum and the day's end, each shift gets just the added minutes that "Short shifts"
-  describes. Reading those two from the file is only tested.
-- Each person earns the sum of their own shares, and what the staff earn adds up to the night's
-  tips.
-- Those rules on shares hold for cash and for card tips, each by itself.
+- Cash tips and card tips are each shared by these rules:
+  - Nobody has a share of a period they didn't really work, whatever minutes were added.
+  - A period's shares add up to its tips, and each is less than a cent from that person's exact part
+    by points.
+  - No minute of yours counts twice in a period, whether it's worked or added.
+  - You earn the sum of your own shares, and what the staff earn adds up to the night's tips.
+- A short shift's added minutes are worked out as "Short shifts" describes. That your `min-shift`
+  and `day-starts` lines are applied to the night's shifts is only tested.
 - Everyone who worked or is owed money has exactly one envelope, and starts from their own balance.
 - A balance is all the cash that the ledger says a person earned, less all that it says they were
   handed, and less their Short in each payroll.
-- Closing records the date, earnings, card shares and payments of the same payout that the sheet is
-  made from. What you carry from it is your new balance, and what you bring to the next night if no
-  payroll is recorded or removed first. The balance of someone who isn't on the sheet stays as it
-  was.
+- Closing records the same date, earnings, card shares and payments that the sheet is made from.
+- What you carry tonight is your new balance. You bring it to the next night, unless a payroll is
+  recorded or removed first. If you aren't on the sheet, your balance stays as it was.
 - The list of new names has just those who have a shift and are in no closed night or payroll,
   once each.
 - The ledger never has a date twice, and closing a night doesn't change an earlier one.
-- The ledger's JSON reads back as just the nights and payrolls that were written. Only `close`,
-  `undo`, `pay` and `unpay` change a file, each by one update, and none succeeds unless that update
-  did.
+- A saved ledger reads back with just the nights and payrolls that were written.
+- Only `close`, `undo`, `pay` and `unpay` change a file. Each saves once, and reports success only
+  if the save worked.
 
 Proved of payroll, for any ledger:
 
@@ -157,14 +155,16 @@ Proved of payroll, for any ledger:
   night is in two payrolls, and a night that's just been closed is in none.
 - Brought, Cash, Handed, Short and Card are as the table above says. Everyone who has an amount
   besides Brought is listed once, and nobody else is.
-- No tip is paid twice or lost by paying: it takes just your Short off your balance, and just your
-  Card off your card tips that are waiting.
+- No tip is paid twice or lost by paying. What's proved is that just your Short comes off your
+  balance, and just your Card off your waiting card tips. Adding those two up in the Pay column
+  is only tested.
 - Paying never puts you over, or further over, even if the later nights are then undone.
 - A night that a payroll covers can't be undone. Closing or undoing a night changes no payroll.
   Paying adds one payroll, removing one takes away just the latest, and neither changes a night.
 
 The proofs start from the night as it was read, and end before its numbers are put into text. They
-cover the runs that finish, and don't rule out the program stopping on an error of its own.
+don't cover matching names: someone who is typed as both Mary Ann and MaryAnn counts as two people,
+and can get two shares. They also don't rule out the program stopping on an error of its own.
 
 Checked on every run, on the fill that is paid out. The search isn't proved, so if it ever broke one
 of these, the program would stop before it printed or saved anything:
@@ -179,8 +179,9 @@ Only tested:
   16 people and 10 or 12 kinds. Those drawers are ones that the model can solve: a few dozen small
   pieces at most, and either plenty of the larger ones or just enough. The proofs alone would allow
   every envelope to be left empty, and all that's due to be carried forward.
-- Reading the night file, matching names, who wins a tie, and printing the sheet. Every
-  line of the sheets of generated nights, with up to 14 people, is audited to the cent.
+- Reading the night file, matching names, who gets the odd cents, who wins a tie, and printing the
+  sheet and the balances. Every line of the sheets of generated nights, with up to 14 people, is
+  audited to the cent.
 - That a shift with the same start and end is refused, when the sheet warns of a date or of new
   names, and the order of those names.
 - The sheet's terms for added minutes, and that a night with none gets the same sheet as it would
@@ -190,6 +191,6 @@ Only tested:
   payroll. Generated runs of closing, undoing, paying and removing are compared with a model of the
   rules. After each step, all that someone has earned has to equal their envelopes, their recorded
   Pay, their card tips still waiting and their balance.
-- That `close` and `pay` save and print what they worked out, and that a night or a payroll is saved
-  whole or not at all, through crashes, power cuts and two runs at once.
+- That `close`, `undo`, `pay` and `unpay` save and print what they worked out, and that each change
+  is saved whole or not at all, through crashes, power cuts and two runs at once.
 - That a valid night or payroll runs to the end, even with the largest amounts or 2,000 people.
