@@ -1019,3 +1019,137 @@ test "any shift of mine in a period lets my added minutes earn there" with scena
       .contains("Ben    60 x 1 server (added) + 120 x 0 boss   60.00  100.00")
   })
 }
+
+const slips_friday = """
+  date 2027-01-08
+  role server 1.00
+  role cleanup 0.00
+  tips lunch 11:00-17:00 66.00
+  tips dinner 17:00-23:00 90.00
+  shift Ana server 17:00-23:00
+  shift Cy server 05:00-11:00
+  shift Ben server 12:00-05:00
+  shift Dee server 11:00-23:00
+  shift Ed cleanup 23:00-01:00
+  drawer 10.00 x 15
+  """
+
+const slips_friday_sheet = """
+  Tips for 2027-01-08
+  This is the first night in the ledger.
+  Check the hours: Ben's shift of 12:00-05:00 is more than 12 hours long.
+  Check the hours: Cy's shift of 05:00-11:00 is in no period.
+
+  lunch, 11:00-17:00: 66.00 in tips
+    Name   Minutes x weight  Points  Share
+    Ben    300 x 1 server    300.00  30.00
+    Dee    360 x 1 server    360.00  36.00
+    Total                    660.00  66.00
+
+  dinner, 17:00-23:00: 90.00 in tips
+    Name   Minutes x weight   Points  Share
+    Ana    360 x 1 server     360.00  30.00
+    Ben    360 x 1 server     360.00  30.00
+    Dee    360 x 1 server     360.00  30.00
+    Total                    1080.00  90.00
+
+  Envelopes
+    Name   Earned  Brought     Due    Paid     Carried  Value x count
+    Ana     30.00     0.00   30.00   30.00        even  10x3
+    Ben     60.00     0.00   60.00   60.00        even  10x6
+    Cy       0.00     0.00    0.00    0.00        even  empty
+    Dee     66.00     0.00   66.00   60.00  6.00 short  10x6
+    Ed       0.00     0.00    0.00    0.00        even  empty
+    Total  156.00     0.00  156.00  150.00  6.00 short
+
+  Drawer
+    Value  Opening    Paid  Retained
+       10       15      15         0
+     Cash   150.00  150.00      0.00
+
+  The drawer holds 6.00 less than is due.
+  No way of filling the envelopes comes closer, with none more than 5.00 over.
+
+  """
+
+const slips_saturday = """
+  date 2027-01-09
+  role server 1.00
+  tips dinner 18:00-23:00 80.00
+  shift Flo server 05:00-17:30
+  shift Ben server 23:00-01:00
+  shift Ben server 16:00-18:00
+  shift Ana server 10:59-23:00
+  shift Dee server 10:00-19:00
+  shift Dee server 19:00-23:00
+  drawer 20.00 x 4
+  """
+
+const slips_saturday_sheet = """
+  Tips for 2027-01-09
+  Balances are brought forward from 2027-01-08.
+  New to the ledger: Flo.
+  Check the hours: Ana's shift of 10:59-23:00 is more than 12 hours long.
+  Check the hours: Ben's shift of 16:00-18:00 is in no period.
+  Check the hours: Ben's shift of 23:00-01:00 is in no period.
+  Check the hours: Flo's shift of 05:00-17:30 is more than 12 hours long.
+  Payroll is paid through 2027-01-08.
+
+  dinner, 18:00-23:00: 80.00 in tips
+    Name   Minutes x weight                Points  Share
+    Ana    300 x 1 server                  300.00  40.00
+    Dee    60 x 1 server + 240 x 1 server  300.00  40.00
+    Total                                  600.00  80.00
+
+  Envelopes
+    Name   Earned  Brought    Due   Paid  Carried  Value x count
+    Ana     40.00     0.00  40.00  40.00     even  20x2
+    Ben      0.00     0.00   0.00   0.00     even  empty
+    Dee     40.00     0.00  40.00  40.00     even  20x2
+    Flo      0.00     0.00   0.00   0.00     even  empty
+    Total   80.00     0.00  80.00  80.00     even
+
+  Drawer
+    Value  Opening   Paid  Retained
+       20        4      4         0
+     Cash    80.00  80.00      0.00
+
+  Every envelope is exact.
+
+  """
+
+test "a 12-hour time is shared as it's written, with a warning" with scenarios {
+  with_tool(() => {
+    expect plan_text(slips_friday) == planned(slips_friday_sheet)
+    expect run_command("close night") == CommandResult { stdout: slips_friday_sheet }
+    expect run_command("show") == CommandResult { stdout: slips_friday_sheet }
+  })
+}
+
+test "each shift is judged by itself, below the new names and above the payroll" with scenarios {
+  with_tool(() => {
+    close_all([slips_friday])
+    expect run_command("pay 2027-01-08").exit_code == 0
+    expect close_text(slips_saturday) == CommandResult { stdout: slips_saturday_sheet }
+  })
+}
+
+test "lines about hours are written as a title is, in the envelopes' order" with scenarios {
+  with_tool(() => {
+    night = """
+      {ana_alone}
+      day-starts 00:00
+      shift Ben server 00:00-24:00
+      shift al server 23:00-24:00
+      shift AL server 16:00-17:00
+      shift Cy server 11:00-23:00
+      min-shift 120
+      """
+
+    expect warnings(plan_text(night)) == """
+      Check the hours: al's shift of 16:00-17:00 is in no period.
+      Check the hours: al's shift of 23:00-00:00 is in no period.
+      Check the hours: Ben's shift of 00:00-00:00 is more than 12 hours long.
+      """
+  })
+}
