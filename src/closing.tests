@@ -17,6 +17,9 @@ table Role | weight_text: Str | hundredths: Int {
   manager  | "0"              | 0
 }
 
+const day_start = 300
+const day_end = day_start + 1440
+
 // Times are in minutes since the night's first midnight, and amounts are in cents.
 data Work { person: Int, role: Role, start: Int, end: Int, is_added: Bool = false }
 data Pool { name: Text, start: Int, end: Int, tips: Int, card: Int? }
@@ -43,9 +46,16 @@ fn draw_entered(edit rng: random.Rng, day: Int, staff: Int, memory: Memory) -> E
   for person in 0..staff {
     var start = 600 + rng.below(420) / grain * grain
     for _ in 0..[0, 1, 1, 1, 2, 2][rng.below(6)] {
-      end = start + grain + rng.below(300) / grain * grain
+      length = if rng.below(8) == 0 {
+        720 + [0, 1, rng.below(420)][rng.below(3)]
+      } else {
+        grain + rng.below(300) / grain * grain
+      }
+
+      end = min(start + length, day_end)
       work.push(Work { person, role: Role.all[rng.below(4)], start, end })
       start = end + rng.below(2) * 60
+      if start >= day_end { break }
     }
   }
 
@@ -129,7 +139,7 @@ fn Work.minutes_in(self, pool: Pool) -> Int {
 fn Entered.day_of(self, person: Int) -> List<Work> {
   own = @work.filter(each => each.person == person)
   var day = List<Work>(), came_in = 0, was_working = false
-  for minute in 300..300 + 1440 {
+  for minute in day_start..day_end {
     now = own.first_where(each => each.start <= minute < each.end)
     if now is some(work) {
       if not was_working { came_in = minute }
@@ -340,6 +350,19 @@ fn audit_verdict(edit reader: Reader, entered: Entered, rows: [Row], opening: In
   if gap > 0 { :short_drawer } else if says_closest { :closest } else { :closest_found }
 }
 
+// Each person's shifts were drawn in order of time, and the people in the sheet's order.
+fn audit_hours(edit reader: Reader, entered: Entered) {
+  for work in entered.work.filter(each => each.role != :manager) {
+    hours = "{clock(work.start)}-{clock(work.end)}"
+    opening = "Check the hours: {names[work.person]}'s shift of {hours} is"
+    if work.end - work.start >= 721 {
+      expect reader.next() == "{opening} more than 12 hours long."
+    } else if entered.pools.sum(pool => work.minutes_in(pool)) == 0 {
+      expect reader.next() == "{opening} in no period."
+    }
+  }
+}
+
 fn audit_heading(edit reader: Reader, entered: Entered, memory: Memory) {
   expect reader.next() == "Tips for {date_text(entered.day)}"
   if memory.last_day is some(day) {
@@ -363,6 +386,7 @@ fn audit_heading(edit reader: Reader, entered: Entered, memory: Memory) {
     expect reader.next() == "This is the first night in the ledger."
   }
 
+  audit_hours(edit reader, entered)
   expect reader.next() == ""
 }
 
