@@ -27,8 +27,8 @@ him for that hour, rule 3 and SPEC.md would have to change.
 8. Nobody gets a share from a shift that starts and ends at the same written time.
 9. The kind of apostrophe or hyphen in a name never makes a second person. A ledger that already has
    both spellings follows the rule below.
-10. The sheet's lines about a late date and new names never change anyone's share, envelope or
-    balance.
+10. The sheet's lines about a late date, new names and hours never change anyone's share, envelope
+    or balance.
 11. No tip is paid twice or lost. All that I've earned, in cash and on cards, equals my envelopes,
     my recorded Pay, my card tips still waiting and my balance, added together.
 12. Payroll never puts me over, or further over. Being over never reduces my card tips.
@@ -55,6 +55,7 @@ him for that hour, rule 3 and SPEC.md would have to change.
   back.
 - Someone with a shift is new to the ledger if no closed night has them, even if they earn nothing
   tonight. Someone who is even isn't new. Each is listed once, spelled and ordered as under Envelopes.
+- A period with no tips still counts as a period for "Check the hours".
 - The program never reads the clock, and refuses no date for being too late.
 - A sheet or a statement that's in the ledger stays as it was printed, even a sheet that names a
   payroll which has since been removed.

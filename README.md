@@ -31,12 +31,20 @@ Read the top of the sheet before you hand out the envelopes, since it points out
     Balances are brought forward from 2027-01-22.
     Check the date: this night is 15 days after that one.
     New to the ledger: ana, ONeil.
+    Check the hours: Ben's shift of 12:00-05:00 is more than 12 hours long.
+    Check the hours: Cy's shift of 05:00-11:00 is in no period.
 
 "Check the date" appears when the night is more than 14 days after the last one closed. This is the
 only check on a date that's too late, so the ledger's first night has none.
 
 "New to the ledger" lists those with a shift tonight who are in no closed night. The ledger's first
 night has no such line.
+
+"Check the hours" appears, on the first night too, for a shift that's more than 12 hours long, or
+else has none of its minutes in any period. Each shift line is judged by itself, without added
+minutes, and those of weight 0 are skipped. The tips are still shared by the times as you typed them.
+Other slips of this kind go unseen: `05:00-11:30`, meant as the evening, gets no warning if lunch
+starts at 11:00.
 
 While any payroll is recorded, the last of these lines names the latest, as in "Payroll is paid
 through 2027-01-08."
@@ -182,8 +190,8 @@ Only tested:
 - Reading the night file, matching names, who gets the odd cents, who wins a tie, and printing the
   sheet and the balances. Every line of the sheets of generated nights, with up to 14 people, is
   audited to the cent.
-- That a shift with the same start and end is refused, when the sheet warns of a date or of new
-  names, and the order of those names.
+- That a shift with the same start and end is refused, when the sheet warns of a date, of new names
+  or of hours, and the order of those names and lines.
 - The sheet's terms for added minutes, and that a night with none gets the same sheet as it would
   with no `min-shift` line.
 - That card tips never change an envelope, and that a `card` line gets its own period's hours.

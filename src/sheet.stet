@@ -5,13 +5,16 @@ import unicode
 import ./cash { Stack, Till }
 import ./fields { clock_text }
 import ./money { Money }
-import ./night { Night, Period, Shift }
+import ./night { Night, Period, Shift, Span }
 import ./payout { Payee, Payout }
 import ./payroll { Row, Statement }
 import ./shares { Split }
 
 // A longer gap since the last night is pointed out, since it may be a mistyped date.
 const usual_gap_days = 14
+
+// So is a longer shift, since it may have a time from the 12-hour clock.
+const usual_shift_hours = 12
 
 // `previous`, `balances` and `paid_through` are the ledger's, from before this night.
 pub fn render(
@@ -21,7 +24,7 @@ pub fn render(
   balances: Map<Text, Money>,
   paid_through: time.Date?,
 ) -> Text {
-  var top = "Tips for {payout.date}\n{origin(night, previous, balances)}"
+  var top = "Tips for {payout.date}\n{origin(night, previous, balances)}{hours_warnings(night)}"
   if paid_through is some(date) { top.add("Payroll is paid through {date}.\n") }
   var sections: List<Text> = [top]
   for split in payout.splits.sorted_by(split => split.period.span.start) {
@@ -101,6 +104,31 @@ fn newcomers(night: Night, balances: Map<Text, Money>) -> List<Text> {
     .sorted_by(person => unicode.name_key(person))
 }
 
+// Points out the shifts that may have been typed by the 12-hour clock.
+fn hours_warnings(night: Night) -> Text {
+  var text = ""
+  for shift in night.shifts.sorted_by(shift => (unicode.name_key(shift.person), shift.span.start)) {
+    doubt = doubt_about(shift, night.periods) else continue
+    text.add("Check the hours: {shift.person}'s shift of {span_text(shift.span)} is {doubt}.\n")
+  }
+
+  text
+}
+
+fn doubt_about(shift: Shift, periods: [Period]) -> Text? {
+  if shift.weight == 0 {
+    none
+  } else if shift.span.end - shift.span.start > usual_shift_hours * 60 {
+    "more than {usual_shift_hours} hours long"
+  } else if periods.all(period => shift.span.shared_minutes(period.span) == 0) {
+    "in no period"
+  } else {
+    none
+  }
+}
+
+fn span_text(span: Span) -> Text { "{clock_text(span.start)}-{clock_text(span.end)}" }
+
 fn section(title: Str, rows: [List<Text>], alignments: [unicode.Align]) -> Text {
   var text = "{title}\n"
   for line in unicode.format_table(rows, alignments).lines() { text.add("  {line}\n") }
@@ -119,9 +147,8 @@ fn period_section(split: Split, cards: read Split?, shifts: [Shift]) -> Text {
     rows.push(row)
   }
 
-  hours = "{clock_text(period.span.start)}-{clock_text(period.span.end)}"
   points = split.shares.sum(share => share.points)
-  var title = "{period.name}, {hours}: {period.tips} in tips"
+  var title = "{period.name}, {span_text(period.span)}: {period.tips} in tips"
   var heading: List<Text> = ["Name", "Minutes x weight", "Points", "Share"]
   var total: List<Text> = ["Total", "", "{points}", "{split.shares.sum(share => share.amount)}"]
   if cards is some(card) {
