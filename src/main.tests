@@ -1153,3 +1153,52 @@ test "lines about hours are written as a title is, in the envelopes' order" with
       """
   })
 }
+
+test "five minutes of cleanup don't cancel the minimum" with scenarios {
+  with_tool(() => {
+    night = """
+      date 2027-01-10
+      role server 1.00
+      role busser 0.50
+      role cleanup 0.00
+      tips dinner 17:00-23:00 140.00
+      shift Ana server 17:00-23:00
+      shift Ben server 17:00-17:45
+      shift Ben cleanup 17:45-17:50
+      shift Cy server 17:00-17:45
+      shift Dee server 17:00-17:30
+      shift Dee busser 17:30-18:00
+      drawer 1.00 x 140
+      min-shift 120
+      """
+
+    expect plan_text(night) == planned("""
+      Tips for 2027-01-10
+      This is the first night in the ledger.
+
+      dinner, 17:00-23:00: 140.00 in tips
+        Name   Minutes x weight                                         Points   Share
+        Ana    360 x 1 server                                           360.00   72.00
+        Ben    45 x 1 server + 5 x 0 cleanup + 70 x 1 server (added)    115.00   23.00
+        Cy     45 x 1 server + 75 x 1 server (added)                    120.00   24.00
+        Dee    30 x 1 server + 30 x 0.5 busser + 60 x 1 server (added)  105.00   21.00
+        Total                                                           700.00  140.00
+
+      Envelopes
+        Name   Earned  Brought     Due    Paid  Carried  Value x count
+        Ana     72.00     0.00   72.00   72.00     even  1x72
+        Ben     23.00     0.00   23.00   23.00     even  1x23
+        Cy      24.00     0.00   24.00   24.00     even  1x24
+        Dee     21.00     0.00   21.00   21.00     even  1x21
+        Total  140.00     0.00  140.00  140.00     even
+
+      Drawer
+        Value  Opening    Paid  Retained
+            1      140     140         0
+         Cash   140.00  140.00      0.00
+
+      Every envelope is exact.
+
+      """)
+  })
+}
