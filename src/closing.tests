@@ -12,6 +12,7 @@ const names = [
 
 table Role | weight_text: Str | hundredths: Int {
   server   | "1"              | 100
+  host     | "1"              | 100
   busser   | "0.5"            | 50
   barman   | "1.33"           | 133
   manager  | "0"              | 0
@@ -53,7 +54,7 @@ fn draw_entered(edit rng: random.Rng, day: Int, staff: Int, memory: Memory) -> E
       }
 
       end = min(start + length, day_end)
-      work.push(Work { person, role: Role.all[rng.below(4)], start, end })
+      work.push(Work { person, role: Role.all[rng.below(Role.all.size)], start, end })
       start = end + rng.below(2) * 60
       if start >= day_end { break }
     }
@@ -138,15 +139,16 @@ fn Work.minutes_in(self, pool: Pool) -> Int {
 // of added minutes, in order of time.
 fn Entered.day_of(self, person: Int) -> List<Work> {
   own = @work.filter(each => each.person == person)
-  var day = List<Work>(), came_in = 0, was_working = false
+  var day = List<Work>(), came_in = 0, was_working = false, best_role = Role.manager
   for minute in day_start..day_end {
     now = own.first_where(each => each.start <= minute < each.end)
     if now is some(work) {
       if not was_working { came_in = minute }
+      if minute == came_in or work.role.hundredths >= best_role.hundredths { best_role = work.role }
       if minute == work.start { day.push(work) }
-    } else if day.last() is some(last) and minute < came_in + @min_shift {
+    } else if not day.is_empty() and minute < came_in + @min_shift {
       if was_working {
-        day.push(Work { ..last, start: minute, end: minute + 1, is_added: true })
+        day.push(Work { person, role: best_role, start: minute, end: minute + 1, is_added: true })
       } else {
         day[day.size - 1].end += 1
       }

@@ -1,5 +1,6 @@
 import ./fields { clock_text }
 import ./night_file
+import ./shares
 
 // Each of `work` is a person and a span. Returns the time until which each one counts.
 fn counted_until(work: [Str], settings: Str = "min-shift 120") -> Text {
@@ -39,4 +40,38 @@ test "added minutes pass midnight, and stop when the day ends" {
   expect counted_until(["Ana 23:00-23:30"], "min-shift 120\nday-starts 00:00") == "00:00"
   expect counted_until(["Ana 23:59-00:01", "Ben 23:00-23:01"], "min-shift 1440\nday-starts 23:59")
     == "23:59 23:59"
+}
+
+type Minimum = Int where 0 <= it <= 400
+type Gap = Int where 0 <= it <= 90
+type Length = Int where 1 <= it <= 100
+type WholeWeight = Int where 0 <= it <= 3
+
+// One of Ana's shifts, which begins `gap` minutes after the one before.
+data Stint { gap: Gap, minutes: Length, weight: WholeWeight }
+
+// Her points in a period that lasts all day.
+fn points(stints: [Stint], minimum: Minimum) -> Int {
+  var text = "date 2027-01-08\ndrawer 1 x 0\ntips all 05:00-05:00 0\nmin-shift {minimum}\n"
+  var end = 600
+  for at, stint in stints {
+    start = end + stint.gap
+    end = start + stint.minutes
+    text.add("role r{at} {stint.weight}\nshift Ana r{at} {clock_text(start)}-{clock_text(end)}\n")
+  }
+
+  night = night_file.parse(text)
+  shares.split(night.periods[0], night.shifts, ["Ana"]).shares[0].points.units / 100
+}
+
+test "staying on lowers the worth of no minutes but those that I stay for" (
+  day: [Stint?; 4],
+  minutes: Length,
+  weight: WholeWeight,
+  minimum: Minimum,
+) {
+  stints = day.filter_map(stint => stint)
+  highest = stints.map(stint => Int(stint.weight)).max() else 0
+  expect points(stints + [Stint { gap: 0, minutes, weight }], minimum)
+    >= points(stints, minimum) - minutes * (highest - weight)
 }
