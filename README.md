@@ -116,13 +116,16 @@ those who lost the most by that. Card tips are divided separately, by the same p
 the period's Card column. They're no part of an envelope or a balance.
 
 **Short shifts.** On a night with `min-shift 120`, 17:00-17:45 counts as 17:00-19:00. The added
-minutes earn points at that shift's weight, in cash and on cards, and have a term of their own:
+minutes earn points, in cash and on cards, and have a term of their own:
 
     Ben    45 x 1 server + 75 x 1 server (added)  120.00  25.00
 
-Your shifts with no gap between them count as one, from the first one's start, and the added minutes
-take the last one's role. They stop when your next shift begins or the day ends. They earn only in a
-period where you really worked, so if you go home before dinner starts, you get none of its tips.
+Your shifts with no gap between them count as one, from the first one's start.
+
+Among the shifts that count as one, added minutes take the role with the highest weight of those
+you've already worked, or of equal weights, the latest. They stop when your next shift begins or the
+day ends. They earn only in a period where you really worked, so if you go home before dinner starts,
+you get none of its tips.
 
 **Envelopes.** You're due your cash shares plus your balance. The search looks for the fill with the
 least sum of squared differences from what's due, so several small differences beat one large one.

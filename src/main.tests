@@ -895,7 +895,7 @@ test "added minutes stop at the next shift, and earn nothing outside a period" w
   })
 }
 
-test "shifts with no gap count as one, and added minutes take the last role" with scenarios {
+test "shifts with no gap count as one, and added minutes take the better role" with scenarios {
   with_tool(() => {
     night = """
       date 2027-01-10
@@ -1200,5 +1200,23 @@ test "five minutes of cleanup don't cancel the minimum" with scenarios {
       Every envelope is exact.
 
       """)
+  })
+}
+
+test "cleanup lets my added minutes earn in a period, in an earlier role" with scenarios {
+  with_tool(() => {
+    night = """
+      date 2027-01-08
+      role server 1
+      role cleanup 0
+      tips dinner 17:00-23:00 10
+      shift Ben server 16:00-17:00
+      shift Ben cleanup 17:00-17:05
+      drawer 10 x 1
+      min-shift 120
+      """
+
+    expect plan_text(night).stdout
+      .contains("Ben    5 x 0 cleanup + 55 x 1 server (added)   55.00  10.00")
   })
 }

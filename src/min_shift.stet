@@ -1,5 +1,5 @@
 // Counts a short shift as a minimum length, by adding minutes after its end.
-import ./night { Minute, Shift }
+import ./night { Minute, Role, Shift, Weight }
 
 spec fn is_at_work(person: Text, minute: Int, shifts: [Shift]) -> Bool {
   any shift in shifts {
@@ -32,6 +32,29 @@ spec fn is_right(added: Int, shift: Shift, shifts: [Shift], minimum: Int, day_en
   }
 }
 
+// The person's shifts from `start` on, up to and including this one.
+spec fn is_already_worked(other: Shift, start: Int, shift: Shift) -> Bool {
+  other.person == shift.person and start <= other.span.start <= shift.span.start
+}
+
+spec fn ranks_no_higher(other: Shift, best: Shift) -> Bool {
+  other.role.weight < best.role.weight
+    or (other.role.weight == best.role.weight and other.span.start <= best.span.start)
+}
+
+// Of the roles worked since coming in, it has the highest weight, and is the latest that does.
+spec fn is_right_role(role: Role, shift: Shift, shifts: [Shift]) -> Bool {
+  every start: Int {
+    if came_in_at(start, shift, shifts) {
+      any best in shifts {
+        is_already_worked(best, start, shift) and best.role == role and every other in shifts {
+          not is_already_worked(other, start, shift) or ranks_no_higher(other, best)
+        }
+      }
+    }
+  }
+}
+
 // No minute, worked or added, is in two of one person's shifts.
 pub spec fn are_apart(shifts: [Shift]) -> Bool {
   every at, one in shifts {
@@ -47,8 +70,12 @@ pub spec fn are_apart(shifts: [Shift]) -> Bool {
 // Returns the same shifts, each with its added minutes.
 pub fn top_up(shifts: [Shift], minimum: Minute, day_end: Minute) -> List<Shift> {
   claim result.size == shifts.size and every at, shift in shifts {
-    result[at] == Shift { ..shift, added: result[at].added }
+    result[at] == Shift { ..shift, added: result[at].added, added_role: result[at].added_role }
       and is_right(result[at].added, shift, shifts, minimum, day_end)
+  }
+
+  claim every at, shift in shifts {
+    result[at].added == 0 or is_right_role(result[at].added_role, shift, shifts)
   }
 
   // No minute counts twice.
@@ -59,8 +86,39 @@ pub fn top_up(shifts: [Shift], minimum: Minute, day_end: Minute) -> List<Shift> 
     shift.added == 0 or shift.span.end + shift.added - shift.span.start <= minimum
   }
 
-  shifts.map(shift => Shift { ..shift, added: minutes_to_add(shift, shifts, minimum, day_end) })
+  shifts.map(shift => {
+    added = minutes_to_add(shift, shifts, minimum, day_end)
+    Shift {
+      ..shift,
+      added,
+      added_role: if added > 0 { best_role(shift, shifts) } else { shift.role },
+    }
+  })
 }
+
+fn best_role(shift: Shift, shifts: [Shift]) -> Role {
+  claim if shifts.has(shift) { is_right_role(result, shift, shifts) }
+
+  start = unbroken_start(shift, shifts)
+  var best = shift
+  for done, other in shifts {
+    invariant is_already_worked(best, start, shift) and (best == shift or shifts.has(best))
+    invariant every seen in shifts[..done] {
+      not is_already_worked(seen, start, shift) or ranks_no_higher(seen, best)
+    }
+
+    is_worked = other.person == shift.person and start <= other.span.start <= shift.span.start
+    if is_worked and rank(other) > rank(best) { best = other }
+  }
+
+  prove every time: Int {
+    if came_in_at(time, shift, shifts) { time == start }
+  }
+
+  best.role
+}
+
+fn rank(shift: Shift) -> (Weight, Minute) { (shift.role.weight, shift.span.start) }
 
 fn minutes_to_add(shift: Shift, shifts: [Shift], minimum: Minute, day_end: Minute) -> Minute {
   claim is_right(result, shift, shifts, minimum, day_end)

@@ -20,12 +20,14 @@ pub type Weight = Hundredths where 0 <= it <= max_weight
 
 pub data Period { name: Text, span: Span, tips: Amount }
 
+pub data Role { name: Text, weight: Weight }
+
 pub data Shift {
   person: Text,
-  role: Text,
-  weight: Weight,
+  role: Role,
   span: Span,         // When they really worked.
   added: Minute = 0,  // How many minutes after its end count too, since it was short.
+  added_role: Role,   // The role that those minutes count in.
 }
 
 pub data Night {

@@ -5,7 +5,7 @@ import ./cash { Stack }
 import ./fields { ClockTime, Mistake }
 import ./min_shift
 import ./money { Amount, Money, max_amount }
-import ./night { Minute, Night, Period, Shift, Weight, minutes_per_day }
+import ./night { Minute, Night, Period, Role, Shift, minutes_per_day }
 
 const default_day_start = 5 * 60
 const default_max_over: Amount = 5
@@ -27,7 +27,6 @@ table Keyword | word: Str    | operands: Str               | pass: Int {
 }
 
 type Line { number: Int, keyword: Keyword, operands: List<Text> }
-type Role { name: Text, weight: Weight }
 
 // What has been read so far. The keys of the maps come from `name_key`.
 type Draft {
@@ -203,7 +202,7 @@ fn Draft.add_shift(edit self, name: Str, role_name: Str, span_text: Str) {
     fail Mistake { message: "{person} already has a shift during {span_text}" }
   }
 
-  @shifts.push(Shift { person, role: role.name, weight: role.weight, span })
+  @shifts.push(Shift { person, role, span, added_role: role })
 }
 
 fn Draft.add_stack(edit self, value: Str, count: Str) {

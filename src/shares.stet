@@ -22,15 +22,17 @@ pub spec fn worked_in(person: Text, period: Period, shifts: [Shift]) -> Bool {
   }
 }
 
-// A shift counts as if it had ended after its added minutes, in a period that its person worked in.
-spec fn counted_minutes(shift: Shift, period: Period, shifts: [Shift]) -> Int {
-  end = shift.span.end + shift.added
-  minutes = min(end, period.span.end) - max(shift.span.start, period.span.start)
-  if minutes > 0 and worked_in(shift.person, period, shifts) { minutes } else { 0 }
+// The minutes from `start` to `end` that are in the period.
+spec fn minutes_in(start: Int, end: Int, period: Period) -> Int {
+  max(min(end, period.span.end) - max(start, period.span.start), 0)
 }
 
+// Worked and added minutes each count in their own role, in a period that their person worked in.
 spec fn exact_shift_points(shift: Shift, period: Period, shifts: [Shift]) -> Int {
-  shift.weight.units * counted_minutes(shift, period, shifts)
+  if not worked_in(shift.person, period, shifts) { return 0 }
+  end = shift.span.end
+  shift.role.weight.units * minutes_in(shift.span.start, end, period)
+    + shift.added_role.weight.units * minutes_in(end, end + shift.added, period)
 }
 
 spec fn exact_points(person: Text, period: Period, shifts: [Shift]) -> Int {
@@ -46,11 +48,9 @@ spec fn pool_points(period: Period, shifts: [Shift]) -> Int {
   shifts.sum(shift => exact_shift_points(shift, period, shifts))
 }
 
-// The period has no tips, or a shift with a weight above 0 has minutes that count in it.
+// The period has no tips, or some shift has points in it.
 pub spec fn can_be_shared(period: Period, shifts: [Shift]) -> Bool {
-  period.tips == 0 or any shift in shifts {
-    shift.weight > 0 and counted_minutes(shift, period, shifts) > 0
-  }
+  period.tips == 0 or any shift in shifts { exact_shift_points(shift, period, shifts) > 0 }
 }
 
 // Everyone who worked is in the crew, and nobody is in it twice.
@@ -87,8 +87,10 @@ pub spec fn earned_cents(person: Text, splits: [Split]) -> Int {
 }
 
 fn shift_points(shift: Shift, period: Period) -> Points {
-  minutes = shift.span.shared_minutes(period.span) + shift.added_minutes_in(period.span)
-  Points.units(shift.weight.units * minutes)
+  Points.units(
+    shift.role.weight.units * shift.span.shared_minutes(period.span)
+      + shift.added_role.weight.units * shift.added_minutes_in(period.span)
+  )
 }
 
 // Added minutes alone never get someone a share of a period.

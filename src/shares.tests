@@ -1,13 +1,14 @@
 import time
 import ./money { Amount }
-import ./night { Night, Span, Weight }
+import ./night { Night, Role, Span, Weight }
 
 type Hour = Int where 0 <= it <= 30
 
 fn hours(start: Hour, end: Hour) -> Span { Span { start: start * 60, end: end * 60 } }
 
 fn shift(person: Str, weight: Weight, span: Span) -> Shift {
-  Shift { person, role: "server", weight, span }
+  role = Role { name: "server", weight }
+  Shift { person, role, span, added_role: role }
 }
 
 fn dinner(tips: Amount) -> Period { Period { name: "dinner", span: hours(17, 23), tips } }

@@ -5,7 +5,7 @@ import unicode
 import ./cash { Stack, Till }
 import ./fields { clock_text }
 import ./money { Money }
-import ./night { Night, Period, Shift, Span }
+import ./night { Night, Period, Role, Shift, Span }
 import ./payout { Payee, Payout }
 import ./payroll { Row, Statement }
 import ./shares { Split }
@@ -116,7 +116,7 @@ fn hours_warnings(night: Night) -> Text {
 }
 
 fn doubt_about(shift: Shift, periods: [Period]) -> Text? {
-  if shift.weight == 0 {
+  if shift.role.weight == 0 {
     none
   } else if shift.span.end - shift.span.start > usual_shift_hours * 60 {
     "more than {usual_shift_hours} hours long"
@@ -172,12 +172,15 @@ fn work_text(person: Text, period: Period, shifts: [Shift]) -> Text {
   for shift in own.sorted_by(shift => shift.span.start) {
     minutes = shift.span.shared_minutes(period.span)
     added = shift.added_minutes_in(period.span)
-    weight = shift.weight.text().without_trailing_zeros()
-    if minutes > 0 { terms.push("{minutes} x {weight} {shift.role}") }
-    if added > 0 { terms.push("{added} x {weight} {shift.role} (added)") }
+    if minutes > 0 { terms.push(term_text(minutes, shift.role)) }
+    if added > 0 { terms.push("{term_text(added, shift.added_role)} (added)") }
   }
 
   terms.join(" + ")
+}
+
+fn term_text(minutes: Int, role: Role) -> Text {
+  "{minutes} x {role.weight.text().without_trailing_zeros()} {role.name}"
 }
 
 fn balance_text(balance: Money) -> Text {
