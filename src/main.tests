@@ -1220,3 +1220,97 @@ test "cleanup lets my added minutes earn in a period, in an earlier role" with s
       .contains("Ben    5 x 0 cleanup + 55 x 1 server (added)   55.00  10.00")
   })
 }
+
+test "a break of under an hour doesn't earn a second minimum" with scenarios {
+  with_tool(() => {
+    night = """
+      date 2027-01-10
+      role server 1.00
+      tips dinner 17:00-01:00 114.00
+      shift Ana server 17:00-22:00
+      shift Ana server 22:30-23:00
+      shift Ben server 17:00-17:45
+      shift Ben server 17:50-18:00
+      shift Cy server 17:00-18:00
+      drawer 1.00 x 114
+      min-shift 120
+      """
+
+    expect plan_text(night) == planned("""
+      Tips for 2027-01-10
+      This is the first night in the ledger.
+
+      dinner, 17:00-01:00: 114.00 in tips
+        Name   Minutes x weight                                                              Points   Share
+        Ana    300 x 1 server + 30 x 1 server                                                330.00   66.00
+        Ben    45 x 1 server + 5 x 1 server (added) + 10 x 1 server + 60 x 1 server (added)  120.00   24.00
+        Cy     60 x 1 server + 60 x 1 server (added)                                         120.00   24.00
+        Total                                                                                570.00  114.00
+
+      Envelopes
+        Name   Earned  Brought     Due    Paid  Carried  Value x count
+        Ana     66.00     0.00   66.00   66.00     even  1x66
+        Ben     24.00     0.00   24.00   24.00     even  1x24
+        Cy      24.00     0.00   24.00   24.00     even  1x24
+        Total  114.00     0.00  114.00  114.00     even
+
+      Drawer
+        Value  Opening    Paid  Retained
+            1      114     114         0
+         Cash   114.00  114.00      0.00
+
+      Every envelope is exact.
+
+      """)
+  })
+}
+
+test "an hour's gap starts a new minimum, and a break takes no role from later on" with scenarios {
+  with_tool(() => {
+    night = """
+      date 2027-01-10
+      role server 1.00
+      role host 1.00
+      role busser 0.50
+      tips dinner 17:00-23:00 73.00
+      shift Ana server 17:00-17:30
+      shift Ana server 18:29-18:40
+      shift Ben server 17:00-17:30
+      shift Ben busser 18:30-18:40
+      shift Cy busser 17:00-17:20
+      shift Cy server 17:40-18:00
+      shift Cy host 18:00-18:10
+      shift Cy busser 18:10-18:20
+      drawer 1.00 x 73
+      card dinner 146.00
+      min-shift 120
+      """
+
+    expect plan_text(night) == planned("""
+      Tips for 2027-01-10
+      This is the first night in the ledger.
+
+      dinner, 17:00-23:00: 73.00 in tips, 146.00 on cards
+        Name   Minutes x weight                                                                                                 Points  Share    Card
+        Ana    30 x 1 server + 59 x 1 server (added) + 11 x 1 server + 20 x 1 server (added)                                    120.00  24.00   48.00
+        Ben    30 x 1 server + 60 x 1 server (added) + 10 x 0.5 busser + 110 x 0.5 busser (added)                               150.00  30.00   60.00
+        Cy     20 x 0.5 busser + 20 x 0.5 busser (added) + 20 x 1 server + 10 x 1 host + 10 x 0.5 busser + 40 x 1 host (added)   95.00  19.00   38.00
+        Total                                                                                                                   365.00  73.00  146.00
+
+      Envelopes
+        Name   Earned  Brought    Due   Paid  Carried  Value x count
+        Ana     24.00     0.00  24.00  24.00     even  1x24
+        Ben     30.00     0.00  30.00  30.00     even  1x30
+        Cy      19.00     0.00  19.00  19.00     even  1x19
+        Total   73.00     0.00  73.00  73.00     even
+
+      Drawer
+        Value  Opening   Paid  Retained
+            1       73     73         0
+         Cash    73.00  73.00      0.00
+
+      Every envelope is exact.
+
+      """)
+  })
+}
