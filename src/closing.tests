@@ -46,7 +46,7 @@ fn draw_entered(edit rng: random.Rng, day: Int, staff: Int, memory: Memory) -> E
   var work = List<Work>()
   for person in 0..staff {
     var start = 600 + rng.below(420) / grain * grain
-    for _ in 0..[0, 1, 1, 1, 2, 2][rng.below(6)] {
+    for _ in 0..[0, 1, 1, 2, 2, 4][rng.below(6)] {
       length = if rng.below(8) == 0 {
         720 + [0, 1, rng.below(420)][rng.below(3)]
       } else {
@@ -55,7 +55,7 @@ fn draw_entered(edit rng: random.Rng, day: Int, staff: Int, memory: Memory) -> E
 
       end = min(start + length, day_end)
       work.push(Work { person, role: Role.all[rng.below(Role.all.size)], start, end })
-      start = end + rng.below(2) * 60
+      start = end + [0, 0, 59, 60, rng.below(120)][rng.below(5)] / grain * grain
       if start >= day_end { break }
     }
   }
@@ -139,22 +139,22 @@ fn Work.minutes_in(self, pool: Pool) -> Int {
 // of added minutes, in order of time.
 fn Entered.day_of(self, person: Int) -> List<Work> {
   own = @work.filter(each => each.person == person)
-  var day = List<Work>(), came_in = 0, was_working = false, best_role = Role.manager
+  var day = List<Work>(), came_in = 0, minutes_away = 60, best_role = Role.manager
   for minute in day_start..day_end {
     now = own.first_where(each => each.start <= minute < each.end)
     if now is some(work) {
-      if not was_working { came_in = minute }
+      if minutes_away >= 60 { came_in = minute }
       if minute == came_in or work.role.hundredths >= best_role.hundredths { best_role = work.role }
       if minute == work.start { day.push(work) }
     } else if not day.is_empty() and minute < came_in + @min_shift {
-      if was_working {
+      if minutes_away == 0 {
         day.push(Work { person, role: best_role, start: minute, end: minute + 1, is_added: true })
       } else {
         day[day.size - 1].end += 1
       }
     }
 
-    was_working = now is not none
+    minutes_away = if now is none { minutes_away + 1 } else { 0 }
   }
 
   day

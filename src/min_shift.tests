@@ -53,7 +53,7 @@ data Stint { gap: Gap, minutes: Length, weight: WholeWeight }
 // Her points in a period that lasts all day.
 fn points(stints: [Stint], minimum: Minimum) -> Int {
   var text = "date 2027-01-08\ndrawer 1 x 0\ntips all 05:00-05:00 0\nmin-shift {minimum}\n"
-  var end = 600
+  var end = 300
   for at, stint in stints {
     start = end + stint.gap
     end = start + stint.minutes
@@ -74,4 +74,27 @@ test "staying on lowers the worth of no minutes but those that I stay for" (
   highest = stints.map(stint => Int(stint.weight)).max() else 0
   expect points(stints + [Stint { gap: 0, minutes, weight }], minimum)
     >= points(stints, minimum) - minutes * (highest - weight)
+}
+
+type Break = Int where 1 <= it <= 59
+
+// At a weight of 1, her points are her minutes.
+fn counted_minutes(stints: [Stint], minimum: Minimum) -> Int {
+  points(stints.map(stint => Stint { ..stint, weight: 1 }), minimum)
+}
+
+test "a break of under an hour never counts for more minutes than working through it" (
+  earlier: [Stint?; 2],
+  first: Stint,
+  pause: Break,
+  second: Stint,
+  later: [Stint?; 2],
+  minimum: Minimum,
+) {
+  before = earlier.filter_map(stint => stint) + [first]
+  after = later.filter_map(stint => stint)
+  with_break = [Stint { ..second, gap: pause }]
+  through = [Stint { ..second, gap: 0, minutes: pause }, Stint { ..second, gap: 0 }]
+  expect counted_minutes(before + with_break + after, minimum)
+    <= counted_minutes(before + through + after, minimum)
 }
