@@ -37,6 +37,7 @@ him for that hour, rule 3 and SPEC.md would have to change.
     can't be undone, and undoing a later one changes no payroll.
 15. No minute of mine counts twice in a period, whether it's worked or added.
 16. A night where no minutes are added gets the same sheet as it would with no `min-shift` line.
+17. A break of under an hour never makes me count for more minutes than working through it would.
 
 ## Other rules
 
@@ -65,7 +66,8 @@ him for that hour, rule 3 and SPEC.md would have to change.
   can't save a period that nobody worked.
 - Any of my shifts in a period, even one with a weight of 0, lets my added minutes earn there. They
   needn't come from that shift.
-- Added minutes that reach my next shift don't join the two. The next one has a minimum of its own.
+- A shift of weight 0 joins my others, and starts a minimum, like any shift. If I come back for one
+  after an hour or more, it ends what's left of my earlier minimum.
 - A `card` line of 0 still gives its period the longer title and the Card column.
 - Periods may overlap, as for two tip jars, but need different names. One person's shifts may not.
 - Times are HH:MM on the 24-hour clock. Minutes are counted by the clock face, so the night that

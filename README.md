@@ -120,7 +120,11 @@ minutes earn points, in cash and on cards, and have a term of their own:
 
     Ben    45 x 1 server + 75 x 1 server (added)  120.00  25.00
 
-Your shifts with no gap between them count as one, from the first one's start.
+Your shifts count as one if each begins less than 60 minutes after the one before really ended. Their
+minimum runs by the clock from the first one's start, so any part of a break inside it is added, and
+nothing is added after it. 17:00-17:45 and 17:50-18:00 count as 120 minutes, and 17:00-22:00 and
+22:30-23:00 get nothing added. A gap of 60 minutes or more starts a new minimum, even if added minutes
+fill it.
 
 Among the shifts that count as one, added minutes take the role with the highest weight of those
 you've already worked, or of equal weights, the latest. They stop when your next shift begins or the

@@ -1,17 +1,21 @@
 // Counts a short shift as a minimum length, by adding minutes after its end.
 import ./night { Minute, Role, Shift, Weight }
 
-spec fn is_at_work(person: Text, minute: Int, shifts: [Shift]) -> Bool {
+// A gap of this many minutes or more starts a new minimum. A shorter one is a break.
+const long_gap = 60
+
+// A shift that began at this time would count as one with an earlier shift of the person's.
+spec fn would_join(person: Text, time: Int, shifts: [Shift]) -> Bool {
   any shift in shifts {
-    shift.person == person and shift.span.start <= minute < shift.span.end
+    shift.person == person and shift.span.start < time and time - shift.span.end < 60
   }
 }
 
-// The person came in at `start`, and has had no gap from then until this shift began.
+// The person came in at `start`, and has had no gap of an hour from then until this shift began.
 spec fn came_in_at(start: Int, shift: Shift, shifts: [Shift]) -> Bool {
   start <= shift.span.start
-    and not is_at_work(shift.person, start - 1, shifts)
-    and (every minute in start..shift.span.start { is_at_work(shift.person, minute, shifts) })
+    and not would_join(shift.person, start, shifts)
+    and (every time in start + 1..=shift.span.start { would_join(shift.person, time, shifts) })
 }
 
 // The minimum, the day or the gap before the person's next shift is over by this time.
@@ -99,7 +103,7 @@ pub fn top_up(shifts: [Shift], minimum: Minute, day_end: Minute) -> List<Shift> 
 fn best_role(shift: Shift, shifts: [Shift]) -> Role {
   claim if shifts.has(shift) { is_right_role(result, shift, shifts) }
 
-  start = unbroken_start(shift, shifts)
+  start = first_start(shift, shifts)
   var best = shift
   for done, other in shifts {
     invariant is_already_worked(best, start, shift) and (best == shift or shifts.has(best))
@@ -139,19 +143,22 @@ fn minutes_to_add(shift: Shift, shifts: [Shift], minimum: Minute, day_end: Minut
   }
 
   if latest_end <= shift.span.end { return 0 }
-  max(min(unbroken_start(shift, shifts) + minimum, latest_end) - shift.span.end, 0)
+  max(min(first_start(shift, shifts) + minimum, latest_end) - shift.span.end, 0)
 }
 
-// Shifts of one person with no gap between them count as one, from the first one's start.
-fn unbroken_start(shift: Shift, shifts: [Shift]) -> Minute {
-  claim result <= shift.span.start and not is_at_work(shift.person, result - 1, shifts)
-  claim every minute in result..shift.span.start { is_at_work(shift.person, minute, shifts) }
+// Shifts of one person with no long gap between them count as one. Returns the first one's start.
+fn first_start(shift: Shift, shifts: [Shift]) -> Minute {
+  claim came_in_at(result, shift, shifts)
 
+  own = shifts.filter_map(other => if other.person == shift.person { other.span } else { none })
   var start = shift.span.start
+
+  // Going back as far as possible each time keeps this quick, even for hundreds of tiny shifts.
   loop {
-    earlier = shifts.first_where(
-      other => other.person == shift.person and other.span.start < start <= other.span.end
-    ) else return start
-    start = earlier.span.start
+    earlier = own
+        .filter(span => span.start < start < span.end + long_gap)
+        .min_by(span => span.start)
+      else return start
+    start = earlier.start
   }
 }

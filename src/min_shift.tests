@@ -24,9 +24,14 @@ test "shifts with no gap count as one, in any order and spelling" {
   expect counted_until(["Ana 17:00-22:00", "Ana 22:00-22:30"]) == "22:00 22:30"
 }
 
-test "added minutes stop at the next shift, which has a minimum of its own" {
+test "a break is added as far as the minimum, which runs from the first start" {
   expect counted_until(["Ana 18:30-18:40", "Ana 17:00-17:30", "Ana 17:31-18:00"])
-    == "20:30 17:31 18:30"
+    == "19:00 17:31 18:30"
+  expect counted_until(["Ana 17:00-18:45", "Ana 19:44-19:50"]) == "19:00 19:50"
+}
+
+test "a gap of an hour starts a new minimum, even if added minutes fill it" {
+  expect counted_until(["Ana 18:30-18:40", "Ana 17:00-17:30"]) == "20:30 18:30"
 }
 
 test "someone else's shift neither joins mine nor stops its added minutes" {

@@ -56,3 +56,9 @@ close 'print "min-shift 1440\ntips all 05:00-05:00 20010\ndrawer 10 x 2001"
   for (m = 300; m < 1700; m++)
     printf "shift Ana server %02d:%02d-%02d:%02d\n", m / 60 % 24, m % 60, (m + 1) / 60 % 24, (m + 1) % 60'
 [ "$(grep -c ' x 1 server (added)  *1440.00  *10.00$' sheet)" -eq 2001 ]
+
+# The same minimum, for five people with a break in every other minute, listed from the last back.
+close 'print "min-shift 1440\ntips all 05:00-05:00 50\ndrawer 10 x 5"
+  for (i = 0; i < 5; i++) for (m = 1738; m >= 300; m -= 2)
+    printf "shift P%d server %02d:%02d-%02d:%02d\n", i, m / 60 % 24, m % 60, (m + 1) / 60 % 24, (m + 1) % 60'
+[ "$(grep -c ' x 1 server (added)  *1440.00  *10.00$' sheet)" -eq 5 ]
