@@ -151,6 +151,7 @@ Proved, for any night once it has been read:
   - You earn the sum of your own shares, and what the staff earn adds up to the night's tips.
 - A short shift's added minutes are worked out as "Short shifts" describes. That your `min-shift`
   and `day-starts` lines are applied to the night's shifts is only tested.
+- A break of under an hour never makes you count for more minutes than working through it would.
 - Everyone who worked or is owed money has exactly one envelope, and starts from their own balance.
 - A balance is all the cash that the ledger says a person earned, less all that it says they were
   handed, and less their Short in each payroll.

@@ -162,3 +162,58 @@ fn first_start(shift: Shift, shifts: [Shift]) -> Minute {
     start = earlier.start
   }
 }
+
+pub spec fn is_counted(person: Text, minute: Int, shifts: [Shift]) -> Bool {
+  any shift in shifts {
+    shift.person == person and shift.span.start <= minute < shift.span.end + shift.added
+  }
+}
+
+// The shift lasts under an hour, from the end of one of its person's shifts to the start of
+// another.
+pub spec fn fills_a_break(through: Shift, shifts: [Shift]) -> Bool {
+  through.span.end - through.span.start < 60
+    and (any one in shifts {
+      one.person == through.person and one.span.end == through.span.start
+    })
+    and (any one in shifts {
+      one.person == through.person and one.span.start == through.span.end
+    })
+}
+
+// Each minute that counts for me with a short break would count if I worked through it too.
+pub proof fn a_break_gains_nothing(
+  with_break: [Shift],
+  without: [Shift],
+  through: Shift,
+  minimum: Minute,
+  day_end: Minute,
+  minute: Int,
+) {
+  require fills_a_break(through, with_break) and without == with_break + [through]
+  claim if is_counted(through.person, minute, top_up(with_break, minimum, day_end)) {
+    is_counted(through.person, minute, top_up(without, minimum, day_end))
+  }
+
+  prove every time: Int {
+    would_join(through.person, time, with_break) == would_join(through.person, time, without)
+  }
+
+  less = top_up(with_break, minimum, day_end)
+  more = top_up(without, minimum, day_end)
+  if less.find_where(
+    shift => shift.person == through.person
+      and shift.span.start <= minute < shift.span.end + shift.added
+  ) is some(at) {
+    shift = with_break[at]
+    start = first_start(shift, with_break)
+    prove without[at] == shift
+    prove came_in_at(start, shift, without)
+    prove is_right(less[at].added, shift, with_break, minimum, day_end)
+    prove is_right(more[at].added, shift, without, minimum, day_end)
+    prove more[with_break.size].span == through.span
+      and more[with_break.size].person == through.person
+    prove minute < shift.span.end + more[at].added
+      or through.span.start <= minute < through.span.end
+  }
+}
