@@ -481,8 +481,19 @@ const friday_statement = """
 
   """
 
-fn planned(statement: Str) -> CommandResult {
-  CommandResult { stdout: "{statement}\nThis is only a plan. Nothing has been recorded.\n" }
+fn planned(printed: Str) -> CommandResult {
+  CommandResult { stdout: "{printed}\nThis is only a plan. Nothing has been recorded.\n" }
+}
+
+const preview_ending = """
+
+  This is only a plan. Nothing has been recorded.
+  It can change until it's recorded, so pay only from what tippool pay prints.
+
+  """
+
+fn previewed(statement: Str) -> CommandResult {
+  CommandResult { stdout: "{statement}{preview_ending}" }
 }
 
 fn close_all(nights: [Str]) {
@@ -493,7 +504,7 @@ test "payroll leaves out what a later envelope paid, and records nothing" with s
   with_tool(() => {
     close_all([card_friday, card_saturday])
     saved = read_file("tips-ledger.json")
-    expect run_command("payroll 2027-01-08") == planned(friday_statement)
+    expect run_command("payroll 2027-01-08") == previewed(friday_statement)
     expect read_file("tips-ledger.json") == saved
   })
 }
@@ -515,7 +526,7 @@ test "a payroll has to end on a closed night" with scenarios {
 test "a statement has a Total row even if there's nobody on it" with scenarios {
   with_tool(() => {
     close_all([dinner("2027-01-08", 0, ["Ana"], "1 x 0")])
-    expect run_command("payroll 2027-01-08") == planned("""
+    expect run_command("payroll 2027-01-08") == previewed("""
       Payroll for 2027-01-08 to 2027-01-08
         Name   Brought  Cash  Handed  Short  Card   Pay
         Total     0.00  0.00    0.00   0.00  0.00  0.00
@@ -534,7 +545,7 @@ test "a ledger from before card tips has none, and each of its spellings has a r
       `{"nights":[{"date":"2027-01-08","sheet":["As printed"],"entries":[` + entries + `]}]}`,
     )
 
-    expect run_command("payroll 2027-01-08") == planned("""
+    expect run_command("payroll 2027-01-08") == previewed("""
       Payroll for 2027-01-08 to 2027-01-08
         Name    Brought   Cash  Handed  Short  Card   Pay
         ana        0.00  10.00   10.00   0.00  0.00  0.00
@@ -611,7 +622,7 @@ fn close_weekend() {
 test "pay takes Short off the balances, and its statement can be printed again" with scenarios {
   with_tool(() => {
     close_weekend()
-    expect run_command("payroll 2027-01-10") == planned(sunday_statement)
+    expect run_command("payroll 2027-01-10") == previewed(sunday_statement)
     expect run_command("pay 2027-01-10") == CommandResult { stdout: sunday_statement }
     expect run_command("balances").stdout
       == "Balances after 2027-01-10\n  Ana    1.00 over\n  Total  1.00 over\n"
@@ -835,7 +846,7 @@ test "added minutes earn in cash and on cards, on their own night only" with sce
   with_tool(() => {
     expect close_text(short_friday) == CommandResult { stdout: short_friday_sheet }
     expect close_text(short_saturday) == CommandResult { stdout: short_saturday_sheet }
-    expect run_command("payroll 2027-01-09") == planned("""
+    expect run_command("payroll 2027-01-09") == previewed("""
       Payroll for 2027-01-08 to 2027-01-09
         Name   Brought    Cash  Handed  Short    Card     Pay
         Ana       0.00  155.00  155.00   0.00  150.00  150.00
@@ -1312,5 +1323,24 @@ test "an hour's gap starts a new minimum, and a break takes no role from later o
       Every envelope is exact.
 
       """)
+  })
+}
+
+test "a preview says not to pay from it, and a recorded statement doesn't" with scenarios {
+  with_tool(() => {
+    statement = """
+      Payroll for 2027-01-08 to 2027-01-08
+        Name   Brought    Cash  Handed  Short  Card   Pay
+        Ana       0.00   30.00   30.00   0.00  0.00  0.00
+        Ben       0.00   60.00   60.00   0.00  0.00  0.00
+        Dee       0.00   66.00   60.00   6.00  0.00  6.00
+        Total     0.00  156.00  150.00   6.00  0.00  6.00
+
+      """
+
+    close_all([slips_friday])
+    expect run_command("payroll 2027-01-08") == previewed(statement)
+    expect run_command("pay 2027-01-08") == CommandResult { stdout: statement }
+    expect run_command("payroll 2027-01-08") == CommandResult { stdout: statement }
   })
 }
