@@ -1344,3 +1344,31 @@ test "a preview says not to pay from it, and a recorded statement doesn't" with 
     expect run_command("payroll 2027-01-08") == CommandResult { stdout: statement }
   })
 }
+
+type Action = close | undo | payroll | pay | unpay
+type Day = Int where 1 <= it <= 3
+
+test "every statement is either one that's recorded, or says not to pay from it" (
+  steps: [(Action, Day); 10],
+) with scenarios {
+  with_tool(() => {
+    close_all([dinner("2027-01-01", 20, ["Ana"], "1 x 0")])
+    var recorded = Map<Int, Text>()
+    for (action, day) in steps {
+      date = "2027-01-0{day}"
+      result = match action {
+        :close => close_text(dinner(date, 20, ["Ana"], "10 x {day}"))
+        else => run_command("{action.name} {date}")
+      }
+
+      if result.exit_code != 0 { continue }
+      if action == :pay { recorded[day] = result.stdout }
+      if action == :unpay { _ = recorded.swap_remove(day) }
+      if recorded.get(day) is some(statement) {
+        expect result.stdout == statement and not statement.contains("plan")
+      } else if result.stdout.contains("Payroll for") {
+        expect result.stdout.ends_with(preview_ending)
+      }
+    }
+  })
+}
