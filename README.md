@@ -55,12 +55,15 @@ that can't be read or saved, and 3 if the command was carried out but its output
 ## Payroll
 
     tippool payroll 2027-01-10   # print the statement, and record nothing
-    tippool pay 2027-01-10       # print the same statement, and record the payroll
+    tippool pay 2027-01-10       # print the statement, and record the payroll
     tippool unpay 2027-01-10     # take back the latest payroll
 
 A payroll covers the closed nights, up to and including its date, that no recorded payroll covers.
 Its date has to be one of them. Once it's recorded, `payroll` with that date prints its statement
 again, and its nights can't be undone.
+
+Pay only from what `pay` prints. Until then the statement can change, as when a later night's
+envelope makes up a Short, and its last line says so.
 
     Payroll for 2027-01-09 to 2027-01-10
       Name   Brought    Cash  Handed  Short    Card     Pay
@@ -202,6 +205,7 @@ Only tested:
   or of hours, and the order of those names and lines.
 - The sheet's terms for added minutes, and that a night with none gets the same sheet as it would
   with no `min-shift` line.
+- That a statement which isn't recorded says not to pay from it.
 - That card tips never change an envelope, and that a `card` line gets its own period's hours.
 - Printing a statement, with its Pay column, its order and its Total, and the sheet's line about
   payroll. Generated runs of closing, undoing, paying and removing are compared with a model of the

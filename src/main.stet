@@ -14,6 +14,9 @@ import ./sheet
 const example: [u8] = embed "example.txt"
 const plan_ending = "\nThis is only a plan. Nothing has been recorded.\n"
 
+const preview_warning =
+  "It can change until it's recorded, so pay only from what tippool pay prints.\n"
+
 // Shares a restaurant's tips, and fills envelopes from the cash in the drawer.
 data Options {
   ledger: cli.File?,  // where closed nights are kept (default: tips-ledger.json)
@@ -138,7 +141,7 @@ fn show_payroll(path: Path, date: time.Date) -> Text {
   }
 
   pay_through(edit book, date)
-  last_statement(book) + plan_ending
+  last_statement(book) + plan_ending + preview_warning
 }
 
 fn unpay(path: Path, date: time.Date) -> Text {
