@@ -116,3 +116,19 @@ test "card tips break a tie as cash does, and leave the envelopes alone" (day: D
   expect with_cards.payees == cash_only.payees.map(payee => Payee { ..payee, card: payee.earned })
   expect with_cards.till.envelopes == cash_only.till.envelopes
 }
+
+// A hundred people and a short drawer, which is too much for the search to finish.
+const banquet: [u8] = embed "banquet.txt"
+
+test "at a banquet, nobody gets less than someone who is due less" {
+  set_time_limit(120s)
+  settled = settle(night_file.parse(banquet.utf8_lossy()), Map())
+  expect not settled.is_best
+  for one in settled.payees {
+    thinner = settled.payees.filter(other => other.due() > one.due() and other.paid < one.paid)
+    expect thinner.map(other => "{other.person} gets less than {one.person}") == []
+  }
+
+  // This is how far off the search's own fill is, before any envelopes change hands.
+  expect settled.payees.sum(payee => payee.carried().units.pow(2)) <= 207_716_081
+}
