@@ -298,6 +298,10 @@ fn audit_envelopes(
     rows.push(row)
   }
 
+  for row in rows {
+    expect rows.all(other => other.due() >= row.due() or other.paid <= row.paid)
+  }
+
   total = Row {
     earned: entered.pools.sum(pool => pool.tips),
     brought: rows.sum(row => row.brought),

@@ -61,6 +61,18 @@ pub fn settle(
     }
   }
 
+  // Nobody's envelope holds less than that of someone who is due less.
+  claim if succeeds {
+    every one in result.payees {
+      every other in result.payees {
+        if one.brought_forward.units + one.earned.units
+            > other.brought_forward.units + other.earned.units {
+          one.paid >= other.paid
+        }
+      }
+    }
+  }
+
   // Each period is shared fairly among the payees.
   claim if succeeds {
     people = result.payees.map(payee => payee.person)

@@ -44,6 +44,30 @@ test "a search that's cut short keeps the rules, and doesn't boast" (
   expect not found.is_best or found_cost == problem.lowest_cost()
 }
 
+type Staff = Int where 2 <= it <= 60
+
+test "wherever a search stops, whoever is due more gets no less, and the fill is no further off" (
+  seed: u32,
+  staff: Staff,
+  steps: Steps,
+) {
+  var rng = random.new(seed)
+  max_over = [0, 500, 2500][rng.below(3)]
+  targets = List.filled_by(staff, _ => target(rng.below(100) * 97 - 500, max_over))
+  counts = dollars.map(_ => rng.below(staff))
+  filled = fill(dollars, counts, targets, steps * 100).packing
+  for one, more in targets {
+    for other, less in targets {
+      if more.due > less.due { expect filled.paid(one) >= filled.paid(other) }
+    }
+  }
+
+  searched = closest(dollars, counts, targets, steps * 100).packing
+  found_cost =
+    checked_cost(dollars, counts, targets, filled) else panic("the packing breaks a rule")
+  expect found_cost <= cost.of(searched, targets)
+}
+
 // How the search did on a problem whose lowest cost is known.
 data Attempt { packing: Packing, is_closest: Bool, says_closest: Bool }
 
