@@ -38,6 +38,7 @@ him for that hour, rule 3 and SPEC.md would have to change.
 15. No minute of mine counts twice in a period, whether it's worked or added.
 16. A night where no minutes are added gets the same sheet as it would with no `min-shift` line.
 17. A break of under an hour never makes me count for more minutes than working through it would.
+18. Nobody's envelope holds less than that of someone who is due less.
 
 ## Other rules
 

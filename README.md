@@ -137,7 +137,8 @@ you get none of its tips.
 **Envelopes.** You're due your cash shares plus your balance. The search looks for the fill with the
 least sum of squared differences from what's due, so several small differences beat one large one.
 It stops after a fixed amount of work, about a second. The sheet's last line says whether the fill
-is exact, the closest possible, or only the closest found.
+is exact, the closest possible, or only the closest found. In each case, nobody's envelope holds less
+than that of someone who is due less.
 
 ## What's proved, checked and tested
 

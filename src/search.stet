@@ -32,18 +32,20 @@ pub fn target(due: Int, max_over: Int) -> Target {
 
 pub fn fill(values: [Int], counts: [Int], targets: [Target], steps: Int = default_steps) -> Found {
   var found = closest(values, counts, targets, steps)
-  break_ties(edit found.packing, targets)
+  found.packing.envelopes = hand_out(values, found.packing.envelopes, targets)
   found
 }
 
-// People with the same target can swap envelopes at no cost, so the first of them get the fullest.
-fn break_ties(edit filled: Packing, targets: [Target]) {
+// Gives the fullest envelope to whoever is due most, and so on down, with the first of those who
+// are due the same going first. That's the closest way to hand out these envelopes. None ends up
+// too full, since someone who is due more may also be paid more.
+fn hand_out(values: [Int], envelopes: [List<Int>], targets: [Target]) -> List<List<Int>> {
   everyone = List.filled_by(targets.size, person => person)
-  for _, tied in everyone.group_by(person => targets[person]) {
-    fullest_first =
-      tied.sorted_by(person => -filled.paid(person)).map(person => filled.envelopes[person])
-    for at, person in tied { filled.envelopes[person] = fullest_first[at] }
-  }
+  in_line = everyone.sorted_by(person => -targets[person].due)
+  fullest_first = in_line.sorted_by(person => -packing.worth(values, envelopes[person]))
+  var handed = List.filled(targets.size, List<Int>())
+  for at, person in in_line { handed[person] = envelopes[fullest_first[at]] }
+  handed
 }
 
 fn closest(values: [Int], counts: [Int], targets: [Target], steps: Int) -> Found {
