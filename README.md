@@ -157,6 +157,8 @@ Proved, for any night once it has been read:
   and `day-starts` lines are applied to the night's shifts is only tested.
 - A break of under an hour never makes you count for more minutes than working through it would.
 - Everyone who worked or is owed money has exactly one envelope, and starts from their own balance.
+- Nobody's envelope holds less than that of someone who is due less, even if the search was cut
+  short. For two people who are both due nothing, that rests on the check below that theirs are empty.
 - A balance is all the cash that the ledger says a person earned, less all that it says they were
   handed, and less their Short in each payroll.
 - Closing records the same date, earnings, card shares and payments that the sheet is made from.
@@ -199,6 +201,7 @@ Only tested:
   16 people and 10 or 12 kinds. Those drawers are ones that the model can solve: a few dozen small
   pieces at most, and either plenty of the larger ones or just enough. The proofs alone would allow
   every envelope to be left empty, and all that's due to be carried forward.
+- That putting the envelopes in order of what's due takes no fill further off.
 - Reading the night file, matching names, who gets the odd cents, who wins a tie, and printing the
   sheet and the balances. Every line of the sheets of generated nights, with up to 14 people, is
   audited to the cent.

@@ -1,5 +1,6 @@
 // Notes and coins, and the one place where they move from the drawer to the envelopes.
 import ./money { Money, max_amount }
+import ./packing { worth_cents }
 
 pub type Denomination = Money where 0 < it <= max_amount
 pub type Count = Int where 0 <= it <= max_amount.units
@@ -14,6 +15,8 @@ pub spec fn cents_in(stacks: [Stack]) -> Int {
 pub spec fn pieces_in(stacks: [Stack], value: Money) -> Int {
   stacks.sum(stack => if stack.value == value { stack.count } else { 0 })
 }
+
+pub spec fn values_in(stacks: [Stack]) -> [Int] { stacks.map(stack => stack.value.units) }
 
 pub fn total(stacks: [Stack]) -> Money {
   claim result.units == cents_in(stacks)
@@ -37,7 +40,7 @@ pub type Till {
   claim @envelopes.sum(envelope => cents_in(envelope)) + cents_in(@retained) == cents_in(@opening)
 
 pub fn Till.new(drawer: [Stack]) -> Till {
-  claim result.opening == drawer and result.envelopes.is_empty()
+  claim result.opening == drawer and result.retained == drawer and result.envelopes.is_empty()
 
   Till { opening: drawer, envelopes: [], retained: drawer }
 }
@@ -47,6 +50,9 @@ pub fn Till.new(drawer: [Stack]) -> Till {
 pub fn Till.fill_envelope(edit self, counts: [Int]) {
   require counts.size == @retained.size
   claim @opening == old @opening and @envelopes.size == (old @envelopes).size + 1
+  claim @envelopes[..@envelopes.size - 1] == old @envelopes
+  claim values_in(@retained) == values_in(old @retained)
+  claim cents_in(@envelopes[@envelopes.size - 1]) == worth_cents(values_in(@retained), counts)
 
   var envelope = List<Stack>()
   for kind, count in counts {

@@ -7,7 +7,13 @@ pub data Packing {
   left: List<Int>,             // A count of each kind that's still in the drawer.
 }
 
+pub spec fn worth_cents(values: [Int], counts: [Int]) -> Int {
+  range_list(0, counts.size).sum(kind => (values.get(kind) else 0) * counts[kind])
+}
+
 pub fn worth(values: [Int], counts: [Int]) -> Int {
+  claim result == worth_cents(values, counts)
+
   var cents = 0
   for kind, count in counts { cents += values[kind] * count }
   cents

@@ -1,8 +1,9 @@
 // Works out a whole night's payout.
 import time
-import ./cash { Till, cents_in }
+import ./cash { Till, cents_in, values_in }
 import ./money { Amount, Money }
 import ./night { Night }
+import ./packing { worth_cents }
 import ./search
 import ./shares { Split, can_be_shared, earned_cents, is_fair_split, tips_while_working }
 
@@ -152,15 +153,7 @@ pub fn settle(
     card: cards.totals[at],
   })
 
-  found = search.fill(
-    night.drawer.map(stack => stack.value.units),
-    night.drawer.map(stack => Int(stack.count)),
-    unpaid.map(payee => search.target(payee.due().units, night.max_over.units)),
-    search_steps,
-  )
-
-  var till = Till(night.drawer)
-  for at in 0..people.size { till.fill_envelope(found.packing.envelopes[at]) }
+  (till, is_best) = fill_till(night, unpaid.map(payee => payee.due().units), search_steps)
   payees =
     List.filled_by(people.size, at => Payee { ..unpaid[at], paid: cash.total(till.envelopes[at]) })
 
@@ -175,8 +168,40 @@ pub fn settle(
     card_splits: cards.splits,
     payees,
     till,
-    is_best: found.is_best,
+    is_best,
   }
+}
+
+// Returns a till with an envelope for each of `dues`, and whether it's known to be the closest
+// fill.
+fn fill_till(night: Night, dues: [Int], search_steps: Int) -> (Till, Bool) {
+  claim result.0.opening == night.drawer and result.0.envelopes.size == dues.size
+  claim every one, more in dues {
+    every other, less in dues {
+      more <= max(less, 0)
+        or cents_in(result.0.envelopes[one]) >= cents_in(result.0.envelopes[other])
+    }
+  }
+
+  values = night.drawer.map(stack => stack.value.units)
+  found = search.fill(
+    values,
+    night.drawer.map(stack => Int(stack.count)),
+    dues.map(due => search.target(due, night.max_over.units)),
+    search_steps,
+  )
+
+  var till = Till(night.drawer)
+  for done, counts in found.packing.envelopes {
+    invariant till.opening == night.drawer and values_in(till.retained) == values
+    invariant till.envelopes.size == done and every at, envelope in till.envelopes {
+      cents_in(envelope) == worth_cents(values, found.packing.envelopes[at])
+    }
+
+    till.fill_envelope(counts)
+  }
+
+  (till, found.is_best)
 }
 
 // Those who worked, and then anyone else who is owed money.
