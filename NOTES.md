@@ -2,12 +2,7 @@
 
 ## Open questions for the owner
 
-Should the minutes that `min-shift` adds earn in a period that the person didn't work at all? Say
-Ben works 16:00-16:45, and dinner starts at 17:00. With `min-shift 120` he counts until 18:00, which
-would give him an hour of dinner's tips. But SPEC.md says that nobody shares in tips from a period
-they didn't work (rule 3), and the ticket doesn't lift that. So for now he gets nothing from dinner
-and isn't in its table, and his shift earns for less than the two hours that were promised. To pay
-him for that hour, rule 3 and SPEC.md would have to change.
+None.
 
 ## Rules that must always hold
 
