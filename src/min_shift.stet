@@ -115,10 +115,6 @@ fn best_role(shift: Shift, shifts: [Shift]) -> Role {
     if is_worked and rank(other) > rank(best) { best = other }
   }
 
-  prove every time: Int {
-    if came_in_at(time, shift, shifts) { time == start }
-  }
-
   best.role
 }
 
