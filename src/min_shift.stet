@@ -180,35 +180,31 @@ pub spec fn fills_a_break(through: Shift, shifts: [Shift]) -> Bool {
 // Each minute that counts for me with a short break would count if I worked through it too.
 pub proof fn a_break_gains_nothing(
   with_break: [Shift],
-  without: [Shift],
+  no_break: [Shift],
   through: Shift,
   minimum: Minute,
   day_end: Minute,
   minute: Int,
 ) {
-  require fills_a_break(through, with_break) and without == with_break + [through]
+  require fills_a_break(through, with_break) and no_break == with_break + [through]
   claim if is_counted(through.person, minute, top_up(with_break, minimum, day_end)) {
-    is_counted(through.person, minute, top_up(without, minimum, day_end))
+    is_counted(through.person, minute, top_up(no_break, minimum, day_end))
   }
 
   prove every time: Int {
-    would_join(through.person, time, with_break) == would_join(through.person, time, without)
+    would_join(through.person, time, with_break) == would_join(through.person, time, no_break)
   }
 
   less = top_up(with_break, minimum, day_end)
-  more = top_up(without, minimum, day_end)
+  more = top_up(no_break, minimum, day_end)
   if less.find_where(
     shift => shift.person == through.person
       and shift.span.start <= minute < shift.span.end + shift.added
   ) is some(at) {
+    // The shift that the minute counts in has the same first start either way.
     shift = with_break[at]
-    start = first_start(shift, with_break)
-    prove without[at] == shift
-    prove came_in_at(start, shift, without)
-    prove is_right(less[at].added, shift, with_break, minimum, day_end)
-    prove is_right(more[at].added, shift, without, minimum, day_end)
+    prove no_break[at] == shift and came_in_at(first_start(shift, with_break), shift, no_break)
     prove more[with_break.size].span == through.span
-      and more[with_break.size].person == through.person
     prove minute < shift.span.end + more[at].added
       or through.span.start <= minute < through.span.end
   }
