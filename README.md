@@ -42,9 +42,9 @@ night has no such line.
 
 "Check the hours" appears, on the first night too, for a shift that's more than 12 hours long, or
 else has none of its minutes in any period. Each shift line is judged by itself, without added
-minutes, and those of weight 0 are skipped. The tips are still shared by the times as you typed them.
-Other slips of this kind go unseen: `05:00-11:30`, meant as the evening, gets no warning if lunch
-starts at 11:00.
+minutes, and those of weight 0 are skipped. The tips are still shared by the times as you typed
+them. Other slips of this kind go unseen: `05:00-11:30`, meant as the evening, gets no warning if
+lunch starts at 11:00.
 
 While any payroll is recorded, the last of these lines names the latest, as in "Payroll is paid
 through 2027-01-08."
@@ -61,9 +61,6 @@ that can't be read or saved, and 3 if the command was carried out but its output
 A payroll covers the closed nights, up to and including its date, that no recorded payroll covers.
 Its date has to be one of them. Once it's recorded, `payroll` with that date prints its statement
 again, and its nights can't be undone.
-
-Pay only from what `pay` prints. Until then the statement can change, as when a later night's
-envelope makes up a Short, and its last line says so.
 
     Payroll for 2027-01-09 to 2027-01-10
       Name   Brought    Cash  Handed  Short    Card     Pay
@@ -82,6 +79,9 @@ envelope makes up a Short, and its last line says so.
 
 Each of these balances has every earlier payroll's Short taken off. You're listed if any column
 besides Brought isn't 0.00. `pay` takes your Short off your balance, and `unpay` puts it back.
+
+Pay only from what `pay` prints. A statement that isn't recorded can change, as when a later night's
+envelope makes up a Short, and it ends by saying so.
 
 A ledger from before card tips still opens. But once it has card tips or a payroll, don't use an
 older `tippool` on it: that would ignore them, and drop them when it saves.
@@ -123,22 +123,22 @@ minutes earn points, in cash and on cards, and have a term of their own:
 
     Ben    45 x 1 server + 75 x 1 server (added)  120.00  25.00
 
-Your shifts count as one if each begins less than 60 minutes after the one before really ended. Their
-minimum runs by the clock from the first one's start, so any part of a break inside it is added, and
-nothing is added after it. 17:00-17:45 and 17:50-18:00 count as 120 minutes, and 17:00-22:00 and
-22:30-23:00 get nothing added. A gap of 60 minutes or more starts a new minimum, even if added minutes
-fill it.
+Your shifts count as one if each begins less than 60 minutes after the one before really ended.
+Their minimum runs by the clock from the first one's start, so any part of a break inside it is
+added, and nothing is added after it. 17:00-17:45 and 17:50-18:00 count as 120 minutes, and
+17:00-22:00 and 22:30-23:00 get nothing added. A gap of 60 minutes or more starts a new minimum,
+even if added minutes fill it.
 
 Among the shifts that count as one, added minutes take the role with the highest weight of those
 you've already worked, or of equal weights, the latest. They stop when your next shift begins or the
-day ends. They earn only in a period where you really worked, so if you go home before dinner starts,
-you get none of its tips.
+day ends. They earn only in a period where you really worked, so if you go home before dinner
+starts, you get none of its tips.
 
 **Envelopes.** You're due your cash shares plus your balance. The search looks for the fill with the
 least sum of squared differences from what's due, so several small differences beat one large one.
 It stops after a fixed amount of work, about a second. The sheet's last line says whether the fill
-is exact, the closest possible, or only the closest found. In each case, nobody's envelope holds less
-than that of someone who is due less.
+is exact, the closest possible, or only the closest found. In each case, nobody's envelope holds
+less than that of someone who is due less.
 
 ## What's proved, checked and tested
 
@@ -153,12 +153,12 @@ Proved, for any night once it has been read:
     by points.
   - No minute of yours counts twice in a period, whether it's worked or added.
   - You earn the sum of your own shares, and what the staff earn adds up to the night's tips.
-- A short shift's added minutes are worked out as "Short shifts" describes. That your `min-shift`
-  and `day-starts` lines are applied to the night's shifts is only tested.
-- A break of under an hour never makes you count for more minutes than working through it would.
+- A short shift's added minutes, and their role, are worked out as "Short shifts" describes. A break
+  of under an hour never makes you count for more minutes than working through it would. That your
+  `min-shift` and `day-starts` lines are applied to the night's shifts is only tested.
 - Everyone who worked or is owed money has exactly one envelope, and starts from their own balance.
 - Nobody's envelope holds less than that of someone who is due less, even if the search was cut
-  short. For two people who are both due nothing, that rests on the check below that theirs are empty.
+  short. Between two who are both due nothing or less, that rests on the check below.
 - A balance is all the cash that the ledger says a person earned, less all that it says they were
   handed, and less their Short in each payroll.
 - Closing records the same date, earnings, card shares and payments that the sheet is made from.
@@ -206,7 +206,7 @@ Only tested:
   sheet and the balances. Every line of the sheets of generated nights, with up to 14 people, is
   audited to the cent.
 - That a shift with the same start and end is refused, when the sheet warns of a date, of new names
-  or of hours, and the order of those names and lines.
+  or of hours, and the order of those names and lines. That a line about hours changes no amount.
 - The sheet's terms for added minutes, and that a night with none gets the same sheet as it would
   with no `min-shift` line.
 - That a statement which isn't recorded says not to pay from it.
