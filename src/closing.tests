@@ -3,7 +3,7 @@
 import random
 import ./cost { Target }
 import ./full_size { Drawer }
-import ./money { Money }
+import ./helpers { amount, cents, january }
 
 // In the order that a sheet lists them.
 const names = [
@@ -75,8 +75,6 @@ fn draw_entered(edit rng: random.Rng, day: Int, staff: Int, memory: Memory) -> E
   Entered { day, work, pools, drawer, max_over, min_shift }
 }
 
-fn amount(cents: Int) -> Text { "{Money.units(cents)}" }
-
 fn face(cents: Int) -> Text {
   if cents % 100 == 0 { "{cents / 100}" } else { amount(cents) }
 }
@@ -86,10 +84,8 @@ fn clock(minute: Int) -> Text {
 }
 
 fn date_text(day: Int) -> Text {
-  if day <= 31 { "2027-01-{day.zero_pad(2)}" } else { "2027-02-{(day - 31).zero_pad(2)}" }
+  if day <= 31 { "{january(day)}" } else { "2027-02-{(day - 31).zero_pad(2)}" }
 }
-
-fn cents(word: Str) -> Int { (Money.read(word) else panic("expected an amount")).units }
 
 fn standing(owed: Int) -> Text {
   if owed == 0 {

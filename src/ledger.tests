@@ -1,4 +1,4 @@
-fn january(day: Int) -> time.Date { time.Date.of(2027, 1, day) else panic("that's a date") }
+import ./helpers { january }
 
 fn night(day: Int, entries: [Entry] = []) -> ClosedNight {
   ClosedNight { date: january(day), entries, sheet: [] }

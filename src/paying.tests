@@ -2,7 +2,7 @@
 // only what was typed and what was printed. Its amounts are in cents.
 import random
 import ./closing
-import ./money { Money }
+import ./helpers { amount, cents, january }
 import ./search
 
 // In the order that a statement lists them.
@@ -16,8 +16,6 @@ data ModelPayroll { day: Int, short: List<Int>, pay: List<Int>, printed: List<Te
 
 data Model { nights: List<ModelNight> = [], payrolls: List<ModelPayroll> = [] }
 
-fn january(day: Int) -> time.Date { time.Date.of(2027, 1, day) else panic("that's a date") }
-fn amount(cents: Int) -> Text { "{Money.units(cents)}" }
 fn cells(line: Str) -> List<Text> { line.words().map(word => Text(word)) }
 
 fn Model.is_closed(self, day: Int) -> Bool { @nights.any(night => night.day == day) }
@@ -54,12 +52,12 @@ fn Model.payroll(self, day: Int) -> ModelPayroll {
 
     shorts.push(short)
     pays.push(short + card)
-    if row[1..].all(cents => cents == 0) { continue }
-    printed.push("{name} {row.map(cents => amount(cents)).join(" ")}")
-    for column, cents in row { total[column] += cents }
+    if row[1..].all(each => each == 0) { continue }
+    printed.push("{name} {row.map(each => amount(each)).join(" ")}")
+    for column, each in row { total[column] += each }
   }
 
-  printed.push("Total {total.map(cents => amount(cents)).join(" ")}")
+  printed.push("Total {total.map(each => amount(each)).join(" ")}")
   ModelPayroll { day, short: shorts, pay: pays, printed }
 }
 
@@ -72,7 +70,7 @@ fn from_envelopes(lines: [Text]) -> [Text] {
 // What the sheet says that the person's envelope held.
 fn handed(lines: [Text], name: Str) -> Int {
   row = from_envelopes(lines).first_where(line => line.starts_with("  {name} ")) else return 0
-  (Money.read(cells(row)[4]) else panic("expected an amount")).units
+  cents(cells(row)[4])
 }
 
 // All who work have the same points, so the model can tell their shares. The drawer is often short,

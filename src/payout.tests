@@ -1,4 +1,5 @@
 import ./brute_force { Problem }
+import ./helpers { amount, january }
 import ./night_file
 
 // Ana and Ben each earn 10.00, and the drawer has plenty of ones.
@@ -49,7 +50,7 @@ test "a tie between people who are off goes to each in turn" {
   balances: Map<Text, Money> = Map.of_pairs([("Cy", 10), ("Ana", 10), ("Ben", 10)])
   var winners = List<Text>()
   for day in 1..=3 {
-    for payee in settle(night_file.parse("date 2027-01-0{day}\ndrawer 10 x 1"), balances).payees {
+    for payee in settle(night_file.parse("date {january(day)}\ndrawer 10 x 1"), balances).payees {
       if payee.paid > 0 { winners.push(payee.person) }
     }
   }
@@ -68,9 +69,9 @@ test "of two people who are due the same, the first in the day's order never get
   day: Day,
   drawer: Problem,
 ) {
-  var text = "date 2027-01-{day.zero_pad(2)}\nrole server 1\n"
+  var text = "date {january(day)}\nrole server 1\n"
   for kind, value in drawer.values() {
-    text.add("drawer {Money.units(value)} x {drawer.pieces[kind]}\n")
+    text.add("drawer {amount(value)} x {drawer.pieces[kind]}\n")
   }
 
   var balances = Map<Text, Money>(), working = List<Text>(), off = List<Text>()
@@ -100,7 +101,7 @@ test "of two people who are due the same, the first in the day's order never get
 
 test "card tips break a tie as cash does, and leave the envelopes alone" (day: Day, owed: Owed) {
   text = """
-    date 2027-01-{day.zero_pad(2)}
+    date {january(day)}
     role server 1
     tips dinner 17:00-23:00 1
     shift Ana server 17:00-23:00

@@ -1,4 +1,4 @@
-import time
+import ./helpers { january }
 import ./money { Amount }
 import ./night { Night, Role, Span, Weight }
 
@@ -57,7 +57,7 @@ test "the odd cent of a tie goes to each person in turn" {
   shifts = ["Cy", "Ana", "Ben"].map(person => shift(person, 1, hours(17, 23)))
   var winners = List<Text>()
   for day in 1..=3 {
-    date = time.Date.of(2027, 1, day) else panic("that's a date")
+    date = january(day)
     crew = Night { date, periods: [], card_periods: [], shifts, drawer: [], max_over: 0 }.crew()
     for share in split(dinner(1), shifts, crew).shares {
       if share.amount == 0.34 { winners.push(share.person) }
