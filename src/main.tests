@@ -48,6 +48,14 @@ const friday_sheet = """
 
   """
 
+const ana_alone = """
+  date 2027-01-08
+  role server 1.00
+  tips dinner 17:00-23:00 100.00
+  shift Ana server 17:00-23:00
+  drawer 10.00 x 10
+  """
+
 const saturday = """
   date 2027-01-09
   role server 1
@@ -61,47 +69,73 @@ fn with_tool(scene: fn()) {
   scenarios.run(main, autostart: false, files: [("friday", friday), ("saturday", saturday)], scene)
 }
 
+// Everyone works all of dinner.
+fn dinner(date: Str, tips: Int, people: [Str], drawer: Str) -> Text {
+  shifts = people.map(person => "shift {person} server 17:00-23:00\n").join("")
+  "date {date}\nrole server 1\ntips dinner 17:00-23:00 {tips}\ndrawer {drawer}\n{shifts}"
+}
+
+// Each of these runs its command on a file named night.
+fn plan_text(night: Str) -> CommandResult {
+  write_file("night", night)
+  run_command("plan night")
+}
+
+fn close_text(night: Str) -> CommandResult {
+  write_file("night", night)
+  run_command("close night")
+}
+
+fn close_all(nights: [Str]) {
+  for night in nights { expect close_text(night).exit_code == 0 }
+}
+
 fn failure(exit_code: u8, message: Str) -> CommandResult {
   CommandResult { exit_code, stderr: "tippool: {message}\n" }
 }
 
+const nothing_recorded = "\nThis is only a plan. Nothing has been recorded.\n"
+
+const preview_ending = nothing_recorded
+  + "It can change until it's recorded, so pay only from what tippool pay prints.\n"
+
+fn planned(printed: Str) -> CommandResult {
+  CommandResult { stdout: "{printed}{nothing_recorded}" }
+}
+
+fn previewed(statement: Str) -> CommandResult {
+  CommandResult { stdout: "{statement}{preview_ending}" }
+}
+
+// The lines of a sheet's heading, below the one that says where the balances come from.
+fn heading_notes(result: CommandResult) -> Text {
+  result.stdout.cut_text("\n\n").0.lines()[2..].join("\n")
+}
+
 test "plan prints the sheet, and records nothing" with scenarios {
   with_tool(() => {
-    expect run_command("plan friday") == CommandResult {
-      stdout: friday_sheet + "\nThis is only a plan. Nothing has been recorded.\n",
-    }
-
+    expect run_command("plan friday") == planned(friday_sheet)
     expect read_file("tips-ledger.json") is none
   })
 }
 
 test "the example is a valid night" with scenarios {
   with_tool(() => {
-    write_file("night", run_command("example").stdout)
-    expect run_command("plan night").stdout.contains("120 x 0.5 busser + 240 x 1 server")
+    expect plan_text(run_command("example").stdout).stdout
+      .contains("120 x 0.5 busser + 240 x 1 server")
   })
 }
 
 test "a night that can't be used is refused with the reason" with scenarios {
   with_tool(() => {
     expect run_command("plan monday") == failure(2, "\"monday\": no such file or folder")
-    write_file("night", "")
-    expect run_command("plan night") == failure(1, "night: there's no date line")
-    write_file("night", friday + "\nshift Cy cook 17:00-23:00")
-    expect run_command("plan night") == failure(1, "night:11: there's no role line for 'cook'")
-    write_file("night", friday + "\ntips late 23:00-01:00 5")
-    expect run_command("plan night")
+    expect plan_text("") == failure(1, "night: there's no date line")
+    expect plan_text(friday + "\nshift Cy cook 17:00-23:00")
+      == failure(1, "night:11: there's no role line for 'cook'")
+    expect plan_text(friday + "\ntips late 23:00-01:00 5")
       == failure(1, "night: late has tips, and nobody with a weight above 0 worked then")
   })
 }
-
-const ana_alone = """
-  date 2027-01-08
-  role server 1.00
-  tips dinner 17:00-23:00 100.00
-  shift Ana server 17:00-23:00
-  drawer 10.00 x 10
-  """
 
 test "an absence that's written as a shift of no length isn't paid as a whole day" with scenarios {
   with_tool(() => {
@@ -115,33 +149,29 @@ test "an absence that's written as a shift of no length isn't paid as a whole da
 
 test "00:00-24:00 is a whole day's shift, in a day that starts at midnight" with scenarios {
   with_tool(() => {
-    write_file("night", "{ana_alone}\nday-starts 00:00\nshift Ben server 00:00-24:00")
-    expect run_command("plan night").stdout.contains("Ben    360 x 1 server    360.00   50.00")
+    expect plan_text("{ana_alone}\nday-starts 00:00\nshift Ben server 00:00-24:00").stdout
+      .contains("Ben    360 x 1 server    360.00   50.00")
   })
 }
 
 test "max-over 0 never overpays" with scenarios {
   with_tool(() => {
-    write_file("night", friday + "\nmax-over 0")
-    expect run_command("plan night").stdout.contains("30.25  0.15 short")
+    expect plan_text(friday + "\nmax-over 0").stdout.contains("30.25  0.15 short")
   })
 }
 
 test "a larger max-over rounds an envelope up to just that much over" with scenarios {
   with_tool(() => {
-    only_fifties = saturday.replace("drawer 20 x 2\ndrawer 0.25 x 3", "drawer 50 x 2")
-    night = only_fifties.replace("20.35", "40")
-    write_file("night", night + "\nmax-over 10")
-    expect run_command("plan night").stdout.contains("50.00  10.00 over  50x1")
-    write_file("night", night + "\nmax-over 9.99")
-    expect run_command("plan night").stdout.contains("0.00  40.00 short  empty")
+    night = dinner("2027-01-09", 40, ["Ana"], "50 x 2")
+    expect plan_text(night + "max-over 10").stdout.contains("50.00  10.00 over  50x1")
+    expect plan_text(night + "max-over 9.99").stdout.contains("0.00  40.00 short  empty")
   })
 }
 
 test "the sheet says when the drawer is short" with scenarios {
   with_tool(() => {
-    write_file("night", friday.replace("drawer 20 x 2", ""))
-    expect run_command("plan night").stdout.contains("The drawer holds 19.65 less than is due.")
+    expect plan_text(friday.replace("drawer 20 x 2", "")).stdout
+      .contains("The drawer holds 19.65 less than is due.")
   })
 }
 
@@ -155,23 +185,12 @@ test "what's over on one night comes off the next, however the name is typed" wi
   })
 }
 
-// Everyone works all of dinner.
-fn dinner(date: Str, tips: Int, people: [Str], drawer: Str) -> Text {
-  shifts = people.map(person => "shift {person} server 17:00-23:00\n").join("")
-  "date {date}\nrole server 1\ntips dinner 17:00-23:00 {tips}\ndrawer {drawer}\n{shifts}"
-}
-
-fn close_text(night: Str) -> CommandResult {
-  write_file("night", night)
-  run_command("close night")
-}
-
 // This leaves each of them 4.00 over.
 const overpaid = dinner("2027-01-08", 192, ["O'Neil", "Mary-Jo"], "20 x 10")
 
 test "a curly apostrophe or a dash doesn't lose a balance" with scenarios {
   with_tool(() => {
-    expect close_text(overpaid).exit_code == 0
+    close_all([overpaid])
     printed =
       close_text(dinner("2027-01-22", 90, ["O\u{2019}Neil", "Mary\u{2013}Jo"], "1 x 100")).stdout
     expect printed.contains("Mary-Jo   45.00    -4.00  41.00  41.00     even  1x41")
@@ -202,29 +221,27 @@ test "a ledger's second spelling of a name is still paid what it's owed" with sc
   })
 }
 
-// The lines under the one that says where the balances come from.
-fn warnings(result: CommandResult) -> Text {
-  result.stdout.cut_text("\n\n").0.lines()[2..].join("\n")
-}
-
 test "plan, close and show list each new name once, in the envelopes' order" with scenarios {
   with_tool(() => {
-    expect warnings(close_text(overpaid)) == ""
+    expect heading_notes(close_text(overpaid)) == ""
     night = dinner("2027-01-09", 90, ["ONeil", "Mary\u{2013}Jo"], "10 x 9")
     write_file("night", night + "shift ana server 17:00-20:00\nshift ANA server 20:00-23:00")
     for command in ["plan night", "close night", "show"] {
-      expect warnings(run_command(command)) == "New to the ledger: ana, ONeil."
+      expect heading_notes(run_command(command)) == "New to the ledger: ana, ONeil."
     }
   })
 }
 
 test "someone who is even or was off isn't new, unless their only night was undone" with scenarios {
   with_tool(() => {
-    expect close_text(dinner("2027-01-08", 10, ["Ana"], "10 x 1")).exit_code == 0
-    expect close_text(dinner("2027-01-09", 10, ["Ben"], "10 x 1")).exit_code == 0
-    expect close_text(dinner("2027-01-10", 10, ["Cy"], "10 x 1")).exit_code == 0
+    close_all([
+      dinner("2027-01-08", 10, ["Ana"], "10 x 1"),
+      dinner("2027-01-09", 10, ["Ben"], "10 x 1"),
+      dinner("2027-01-10", 10, ["Cy"], "10 x 1"),
+    ])
+
     expect run_command("undo 2027-01-10").exit_code == 0
-    expect warnings(close_text(dinner("2027-01-10", 30, ["Ana", "Ben", "Cy"], "10 x 3")))
+    expect heading_notes(close_text(dinner("2027-01-10", 30, ["Ana", "Ben", "Cy"], "10 x 3")))
       == "New to the ledger: Cy."
   })
 }
@@ -239,16 +256,17 @@ test "a night more than 14 days after the last is closed, with a warning" with s
       ("2027-01-08", "2072-01-09", "Check the date: this night is 16437 days after that one."),
     )
 
-    expect warnings(close_text(dinner(last, 10, ["Ana"], "10 x 1"))) == ""
-    expect warnings(close_text(dinner(date, 10, ["Ana"], "10 x 1"))) == expected
-    expect warnings(run_command("show {date}")) == expected
+    expect heading_notes(close_text(dinner(last, 10, ["Ana"], "10 x 1"))) == ""
+    expect heading_notes(close_text(dinner(date, 10, ["Ana"], "10 x 1"))) == expected
+    expect heading_notes(run_command("show {date}")) == expected
   })
 }
 
 test "plan, close and show put the date's warning above the new names" with scenarios {
   with_tool(() => {
-    expect close_text(overpaid).exit_code == 0
-    expect warnings(close_text(dinner("2027-01-22", 90, ["O'Neil", "Mary-Jo"], "1 x 100"))) == ""
+    close_all([overpaid])
+    expect heading_notes(close_text(dinner("2027-01-22", 90, ["O'Neil", "Mary-Jo"], "1 x 100")))
+      == ""
     write_file("night", dinner("2027-02-06", 90, ["ONeil", "Mary-Jo", "ana"], "10 x 9"))
     for command in ["plan night", "close night", "show 2027-02-06"] {
       expect run_command(command).stdout.starts_with("""
@@ -481,25 +499,6 @@ const friday_statement = """
 
   """
 
-fn planned(printed: Str) -> CommandResult {
-  CommandResult { stdout: "{printed}\nThis is only a plan. Nothing has been recorded.\n" }
-}
-
-const preview_ending = """
-
-  This is only a plan. Nothing has been recorded.
-  It can change until it's recorded, so pay only from what tippool pay prints.
-
-  """
-
-fn previewed(statement: Str) -> CommandResult {
-  CommandResult { stdout: "{statement}{preview_ending}" }
-}
-
-fn close_all(nights: [Str]) {
-  for night in nights { expect close_text(night).exit_code == 0 }
-}
-
 test "payroll leaves out what a later envelope paid, and records nothing" with scenarios {
   with_tool(() => {
     close_all([card_friday, card_saturday])
@@ -671,7 +670,7 @@ test "a new sheet names the latest payroll, below the other lines at its top" wi
     close_weekend()
     expect run_command("pay 2027-01-09").exit_code == 0
     write_file("night", dinner("2027-01-25", 10, ["Di"], "10 x 1"))
-    expect warnings(run_command("{each("plan", "close")} night")) == """
+    expect heading_notes(run_command("{each("plan", "close")} night")) == """
       Check the date: this night is 15 days after that one.
       New to the ledger: Di.
       Payroll is paid through 2027-01-09.
@@ -727,7 +726,7 @@ test "unpay returns each Short, even if a night has been closed since" with scen
 
       """
     expect run_command("show 2027-01-10") == CommandResult { stdout: card_sunday_sheet }
-    expect warnings(close_text(dinner("2027-01-11", 0, [], "1 x 0"))) == ""
+    expect heading_notes(close_text(dinner("2027-01-11", 0, [], "1 x 0"))) == ""
   })
 }
 
@@ -766,7 +765,7 @@ test "a payroll and another change at once act as if one ran after the other" wi
   })
 }
 
-const short_friday = """
+const min_shift_friday = """
   date 2027-01-08
   role server 1.00
   role busser 0.50
@@ -780,7 +779,7 @@ const short_friday = """
   min-shift 120
   """
 
-const short_friday_sheet = """
+const min_shift_friday_sheet = """
   Tips for 2027-01-08
   This is the first night in the ledger.
 
@@ -807,7 +806,7 @@ const short_friday_sheet = """
 
   """
 
-const short_saturday = """
+const no_minimum_saturday = """
   date 2027-01-09
   role server 1.00
   role busser 0.50
@@ -817,7 +816,7 @@ const short_saturday = """
   drawer 10.00 x 9
   """
 
-const short_saturday_sheet = """
+const no_minimum_saturday_sheet = """
   Tips for 2027-01-09
   Balances are brought forward from 2027-01-08.
 
@@ -844,8 +843,8 @@ const short_saturday_sheet = """
 
 test "added minutes earn in cash and on cards, on their own night only" with scenarios {
   with_tool(() => {
-    expect close_text(short_friday) == CommandResult { stdout: short_friday_sheet }
-    expect close_text(short_saturday) == CommandResult { stdout: short_saturday_sheet }
+    expect close_text(min_shift_friday) == CommandResult { stdout: min_shift_friday_sheet }
+    expect close_text(no_minimum_saturday) == CommandResult { stdout: no_minimum_saturday_sheet }
     expect run_command("payroll 2027-01-09") == previewed("""
       Payroll for 2027-01-08 to 2027-01-09
         Name   Brought    Cash  Handed  Short    Card     Pay
@@ -855,11 +854,6 @@ test "added minutes earn in cash and on cards, on their own night only" with sce
 
       """)
   })
-}
-
-fn plan_text(night: Str) -> CommandResult {
-  write_file("night", night)
-  run_command("plan night")
 }
 
 test "added minutes stop at the next shift, and earn nothing outside a period" with scenarios {
@@ -1157,7 +1151,7 @@ test "lines about hours are written as a title is, in the envelopes' order" with
       min-shift 120
       """
 
-    expect warnings(plan_text(night)) == """
+    expect heading_notes(plan_text(night)) == """
       Check the hours: al's shift of 16:00-17:00 is in no period.
       Check the hours: al's shift of 23:00-00:00 is in no period.
       Check the hours: Ben's shift of 00:00-00:00 is more than 12 hours long.
