@@ -24,7 +24,8 @@ test "each ledger has its own payrolls" with scenarios {
 
 test "a damaged ledger is never overwritten, or taken for an empty one" with scenarios {
   with_tool(() => {
-    damaged = each("", "\{}", `{"nights":[`, friday)
+    cut_off = `{"nights": [{"date": "2027-01-08", "entries": [{"person": "A`
+    damaged = each("", "\{}", `{"nights":[`, cut_off, friday)
     write_file("tips-ledger.json", damaged)
     result = run_command(
       each(

@@ -396,6 +396,24 @@ test "added minutes don't save a period that nobody worked" with scenarios {
   })
 }
 
+test "added minutes don't save card tips that nobody worked for" with scenarios {
+  with_tool(() => {
+    night = """
+      date 2027-01-10
+      role server 1.00
+      tips dinner 17:00-23:00 10.00
+      tips late 23:00-01:00 0.00
+      shift Ana server 22:00-23:00
+      drawer 10.00 x 1
+      card late 5.00
+      min-shift 120
+      """
+
+    expect close_text(night)
+      == failure(1, "night: late has tips, and nobody with a weight above 0 worked then")
+  })
+}
+
 test "any shift of mine in a period lets my added minutes earn there" with scenarios {
   with_tool(() => {
     night = "{ana_alone}\nrole boss 0\nmin-shift 120\nshift Ben server 16:00-16:45\nshift Ben"
@@ -421,5 +439,60 @@ test "cleanup lets my added minutes earn in a period, in an earlier role" with s
 
     expect plan_text(night).stdout
       .contains("Ben    5 x 0 cleanup + 55 x 1 server (added)   55.00  10.00")
+  })
+}
+
+test "added minutes need work in their period, and a late cleanup ends the minimum" with scenarios {
+  with_tool(() => {
+    night = """
+      date 2027-01-10
+      role server 1.00
+      role cleanup 0.00
+      tips lunch 11:00-17:00 48.00
+      tips dinner 17:00-23:00 104.00
+      shift Ana server 11:00-23:00
+      shift Ben server 16:00-16:45
+      shift Cy server 16:00-17:00
+      shift Cy cleanup 17:00-17:05
+      shift Dee server 17:00-17:45
+      shift Dee cleanup 18:45-18:50
+      drawer 1.00 x 152
+      min-shift 120
+      """
+
+    expect plan_text(night) == planned("""
+      Tips for 2027-01-10
+      This is the first night in the ledger.
+
+      lunch, 11:00-17:00: 48.00 in tips
+        Name   Minutes x weight                       Points  Share
+        Ana    360 x 1 server                         360.00  36.00
+        Ben    45 x 1 server + 15 x 1 server (added)   60.00   6.00
+        Cy     60 x 1 server                           60.00   6.00
+        Total                                         480.00  48.00
+
+      dinner, 17:00-23:00: 104.00 in tips
+        Name   Minutes x weight                                                                 Points   Share
+        Ana    360 x 1 server                                                                   360.00   72.00
+        Cy     5 x 0 cleanup + 55 x 1 server (added)                                             55.00   11.00
+        Dee    45 x 1 server + 60 x 1 server (added) + 5 x 0 cleanup + 115 x 0 cleanup (added)  105.00   21.00
+        Total                                                                                   520.00  104.00
+
+      Envelopes
+        Name   Earned  Brought     Due    Paid  Carried  Value x count
+        Ana    108.00     0.00  108.00  108.00     even  1x108
+        Ben      6.00     0.00    6.00    6.00     even  1x6
+        Cy      17.00     0.00   17.00   17.00     even  1x17
+        Dee     21.00     0.00   21.00   21.00     even  1x21
+        Total  152.00     0.00  152.00  152.00     even
+
+      Drawer
+        Value  Opening    Paid  Retained
+            1      152     152         0
+         Cash   152.00  152.00      0.00
+
+      Every envelope is exact.
+
+      """)
   })
 }

@@ -84,3 +84,17 @@ test "card tips with nobody to share them are refused" with scenarios {
     expect close_text("{late} 0").stdout.contains("late, 23:00-01:00: 0.00 in tips, 0.00 on cards")
   })
 }
+
+test "of several periods that nobody worked, cash is named first, and then by line" with scenarios {
+  with_tool(() => {
+    (lines, named) = each(
+      ("tips late 23:00-01:00 5\ntips early 09:00-10:00 5", "late"),
+      ("card late 5\ntips late 23:00-01:00 0\ntips early 09:00-10:00 5", "early"),
+      ("tips early 09:00-10:00 0\ntips late 23:00-01:00 0\ncard late 5\ncard early 5", "late"),
+      ("tips early 09:00-10:00 0\ntips late 23:00-01:00 0\ncard late 0\ncard early 5", "early"),
+    )
+
+    expect plan_text("{ana_alone}\n{lines}")
+      == failure(1, "night: {named} has tips, and nobody with a weight above 0 worked then")
+  })
+}
