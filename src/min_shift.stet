@@ -1,8 +1,11 @@
 // Counts a short shift as a minimum length, by adding minutes after its end.
-import ./night { Minute, Role, Shift, Weight }
+import ./night { AddedTime, Minute, Role, Shift, Span, Weight }
 
 // A gap of this many minutes or more starts a new minimum. A shorter one is a break.
 const long_gap = 60
+
+// When the shift stops counting, which is after its added minutes if it has any.
+spec fn counted_end(shift: Shift) -> Int { shift.added?.span.end else shift.span.end }
 
 // A shift that began at this time would count as one with an earlier shift of the person's.
 spec fn would_join(person: Text, time: Int, shifts: [Shift]) -> Bool {
@@ -26,12 +29,12 @@ spec fn must_stop(time: Int, shift: Shift, shifts: [Shift], due_end: Int, day_en
 }
 
 // Minutes are added until they must stop, and no further.
-spec fn is_right(added: Int, shift: Shift, shifts: [Shift], minimum: Int, day_end: Int) -> Bool {
-  end = shift.span.end + added
+spec fn is_right_end(end: Int, shift: Shift, shifts: [Shift], minimum: Int, day_end: Int) -> Bool {
   every start: Int {
     if came_in_at(start, shift, shifts) {
       must_stop(end, shift, shifts, start + minimum, day_end)
-        and (added == 0 or not must_stop(end - 1, shift, shifts, start + minimum, day_end))
+        and (end == shift.span.end
+          or not must_stop(end - 1, shift, shifts, start + minimum, day_end))
     }
   }
 }
@@ -65,8 +68,8 @@ pub spec fn are_apart(shifts: [Shift]) -> Bool {
     every other_at, other in shifts {
       at == other_at
         or one.person != other.person
-        or one.span.end + one.added <= other.span.start
-        or other.span.end + other.added <= one.span.start
+        or counted_end(one) <= other.span.start
+        or counted_end(other) <= one.span.start
     }
   }
 }
@@ -74,12 +77,12 @@ pub spec fn are_apart(shifts: [Shift]) -> Bool {
 // Returns the same shifts, each with its added minutes.
 pub fn top_up(shifts: [Shift], minimum: Minute, day_end: Minute) -> List<Shift> {
   claim result.size == shifts.size and every at, shift in shifts {
-    result[at] == Shift { ..shift, added: result[at].added, added_role: result[at].added_role }
-      and is_right(result[at].added, shift, shifts, minimum, day_end)
+    result[at] == Shift { ..shift, added: result[at].added }
+      and is_right_end(counted_end(result[at]), shift, shifts, minimum, day_end)
   }
 
   claim every at, shift in shifts {
-    result[at].added == 0 or is_right_role(result[at].added_role, shift, shifts)
+    if result[at].added is some(added) { is_right_role(added.role, shift, shifts) }
   }
 
   // No minute counts twice.
@@ -87,16 +90,18 @@ pub fn top_up(shifts: [Shift], minimum: Minute, day_end: Minute) -> List<Shift> 
 
   // A shift never counts for more than the minimum unless it was really that long.
   claim every shift in result {
-    shift.added == 0 or shift.span.end + shift.added - shift.span.start <= minimum
+    shift.added is none or counted_end(shift) - shift.span.start <= minimum
   }
 
   shifts.map(shift => {
-    added = minutes_to_add(shift, shifts, minimum, day_end)
-    Shift {
-      ..shift,
-      added,
-      added_role: if added > 0 { best_role(shift, shifts) } else { shift.role },
+    end = shift.span.end + minutes_to_add(shift, shifts, minimum, day_end)
+    added = if end > shift.span.end {
+      AddedTime { role: best_role(shift, shifts), span: Span { start: shift.span.end, end } }
+    } else {
+      none
     }
+
+    Shift { ..shift, added }
   })
 }
 
@@ -121,7 +126,7 @@ fn best_role(shift: Shift, shifts: [Shift]) -> Role {
 fn rank(shift: Shift) -> (Weight, Minute) { (shift.role.weight, shift.span.start) }
 
 fn minutes_to_add(shift: Shift, shifts: [Shift], minimum: Minute, day_end: Minute) -> Minute {
-  claim is_right(result, shift, shifts, minimum, day_end)
+  claim is_right_end(shift.span.end + result, shift, shifts, minimum, day_end)
   claim result == 0 or shift.span.end + result - shift.span.start <= minimum
   claim every next in shifts {
     if next.person == shift.person and next.span.start >= shift.span.end {
@@ -129,6 +134,8 @@ fn minutes_to_add(shift: Shift, shifts: [Shift], minimum: Minute, day_end: Minut
     }
   }
 
+  // The last line would give 0 for such a shift too. But most are this long, and returning here
+  // saves looking through all the others.
   if shift.span.end - shift.span.start >= minimum { return 0 }
 
   var latest_end = day_end
@@ -138,6 +145,7 @@ fn minutes_to_add(shift: Shift, shifts: [Shift], minimum: Minute, day_end: Minut
     }
   }
 
+  // With no room to add minutes, this saves `first_start` a slow walk back through unbroken shifts.
   if latest_end <= shift.span.end { return 0 }
   max(min(first_start(shift, shifts) + minimum, latest_end) - shift.span.end, 0)
 }
@@ -161,7 +169,7 @@ fn first_start(shift: Shift, shifts: [Shift]) -> Minute {
 
 pub spec fn is_counted(person: Text, minute: Int, shifts: [Shift]) -> Bool {
   any shift in shifts {
-    shift.person == person and shift.span.start <= minute < shift.span.end + shift.added
+    shift.person == person and shift.span.start <= minute < counted_end(shift)
   }
 }
 
@@ -198,14 +206,12 @@ pub proof fn a_break_gains_nothing(
   less = top_up(with_break, minimum, day_end)
   more = top_up(no_break, minimum, day_end)
   if less.find_where(
-    shift => shift.person == through.person
-      and shift.span.start <= minute < shift.span.end + shift.added
+    shift => shift.person == through.person and shift.span.start <= minute < counted_end(shift)
   ) is some(at) {
     // The shift that the minute counts in has the same first start either way.
     shift = with_break[at]
     prove no_break[at] == shift and came_in_at(first_start(shift, with_break), shift, no_break)
     prove more[with_break.size].span == through.span
-    prove minute < shift.span.end + more[at].added
-      or through.span.start <= minute < through.span.end
+    prove minute < counted_end(more[at]) or through.span.start <= minute < through.span.end
   }
 }

@@ -6,7 +6,7 @@ import ./shares
 fn counted_until(work: [Str], settings: Str = "min-shift 120") -> Text {
   shifts = work.map(each => "shift {each.replace(" ", " server ")}\n").join("")
   night = night_file.parse("date 2027-01-08\nrole server 1\ndrawer 1 x 0\n{shifts}{settings}")
-  night.shifts.map(shift => clock_text(shift.span.end + shift.added)).join(" ")
+  night.shifts.map(shift => clock_text(shift.added?.span.end else shift.span.end)).join(" ")
 }
 
 test "only a shift that's shorter than the minimum gets more minutes" {

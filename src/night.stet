@@ -22,13 +22,12 @@ pub data Period { name: Text, span: Span, tips: Amount }
 
 pub data Role { name: Text, weight: Weight }
 
-pub data Shift {
-  person: Text,
-  role: Role,
-  span: Span,         // When they really worked.
-  added: Minute = 0,  // How many minutes after its end count too, since it was short.
-  added_role: Role,   // The role that those minutes count in.
-}
+// The minutes that count after a short shift's end, and the role that they count in.
+pub data AddedTime { role: Role, span: Span }
+
+// `span` is when they really worked.
+pub data Shift { person: Text, role: Role, span: Span, added: AddedTime? = none }
+  where (added?.span.start else span.end) == span.end
 
 pub data Night {
   date: time.Date,
@@ -43,10 +42,6 @@ pub fn Span.shared_minutes(self, other: Span) -> Minute {
   claim (result > 0) == (@start < other.end and other.start < @end)
 
   max(min(@end, other.end) - max(@start, other.start), 0)
-}
-
-pub fn Shift.added_minutes_in(self, period: Span) -> Minute {
-  max(min(@span.end + @added, period.end) - max(@span.end, period.start), 0)
 }
 
 // Returns everyone who worked, once each, in the order that breaks ties.

@@ -43,7 +43,7 @@ type Draft {
   drawer: List<Stack> = [],
   total_cash: Amount = 0,
 }
-  claim min_shift.are_apart(@shifts) and @shifts.all(shift => shift.added == 0)
+  claim min_shift.are_apart(@shifts) and @shifts.all(shift => shift.added is none)
 
 // A name with the same key as one of `known_people` is given that spelling, or the first if there
 // are several.
@@ -202,7 +202,7 @@ fn Draft.add_shift(edit self, name: Str, role_name: Str, span_text: Str) {
     fail Mistake { message: "{person} already has a shift during {span_text}" }
   }
 
-  @shifts.push(Shift { person, role, span, added_role: role })
+  @shifts.push(Shift { person, role, span })
 }
 
 fn Draft.add_stack(edit self, value: Str, count: Str) {

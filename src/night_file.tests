@@ -26,14 +26,8 @@ test "lines come in any order, with comments, and with names of several words" {
   expect night.periods
     == [Period { name: "late bar", span: Span { start: 1380, end: 1560 }, tips: 80.50 }]
   busser = Role { name: "busser", weight: 0.5 }
-  expect night.shifts == [
-    Shift {
-      person: "Mary Ann",
-      role: busser,
-      span: Span { start: 1320, end: 1800 },
-      added_role: busser,
-    },
-  ]
+  expect night.shifts
+    == [Shift { person: "Mary Ann", role: busser, span: Span { start: 1320, end: 1800 } }]
 }
 
 test "a file from Windows is read" {

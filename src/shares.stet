@@ -1,6 +1,6 @@
 // Shares out one period's tips, in proportion to minutes, worked or added, times role weight.
 import ./money { Money }
-import ./night { Period, Shift }
+import ./night { Period, Role, Shift, Span }
 
 // Minutes times weight.
 pub type Points = Decimal(2)
@@ -22,17 +22,16 @@ pub spec fn worked_in(person: Text, period: Period, shifts: [Shift]) -> Bool {
   }
 }
 
-// The minutes from `start` to `end` that are in the period.
-spec fn minutes_in(start: Int, end: Int, period: Period) -> Int {
-  max(min(end, period.span.end) - max(start, period.span.start), 0)
+// The role's weight, times the minutes of the span that are in the period.
+spec fn span_points(role: Role, span: Span, period: Period) -> Int {
+  role.weight.units * max(min(span.end, period.span.end) - max(span.start, period.span.start), 0)
 }
 
 // Worked and added minutes each count in their own role, in a period that their person worked in.
 spec fn exact_shift_points(shift: Shift, period: Period, shifts: [Shift]) -> Int {
   if not worked_in(shift.person, period, shifts) { return 0 }
-  end = shift.span.end
-  shift.role.weight.units * minutes_in(shift.span.start, end, period)
-    + shift.added_role.weight.units * minutes_in(end, end + shift.added, period)
+  span_points(shift.role, shift.span, period)
+    + if shift.added is some(added) { span_points(added.role, added.span, period) } else { 0 }
 }
 
 spec fn exact_points(person: Text, period: Period, shifts: [Shift]) -> Int {
@@ -87,10 +86,12 @@ pub spec fn earned_cents(person: Text, splits: [Split]) -> Int {
 }
 
 fn shift_points(shift: Shift, period: Period) -> Points {
-  Points.units(
-    shift.role.weight.units * shift.span.shared_minutes(period.span)
-      + shift.added_role.weight.units * shift.added_minutes_in(period.span)
-  )
+  var units = shift.role.weight.units * shift.span.shared_minutes(period.span)
+  if shift.added is some(added) {
+    units += added.role.weight.units * added.span.shared_minutes(period.span)
+  }
+
+  Points.units(units)
 }
 
 // Added minutes alone never get someone a share of a period.

@@ -7,8 +7,7 @@ type Hour = Int where 0 <= it <= 30
 fn hours(start: Hour, end: Hour) -> Span { Span { start: start * 60, end: end * 60 } }
 
 fn shift(person: Str, weight: Weight, span: Span) -> Shift {
-  role = Role { name: "server", weight }
-  Shift { person, role, span, added_role: role }
+  Shift { person, role: Role { name: "server", weight }, span }
 }
 
 fn dinner(tips: Amount) -> Period { Period { name: "dinner", span: hours(17, 23), tips } }

@@ -171,9 +171,10 @@ fn work_text(person: Text, period: Period, shifts: [Shift]) -> Text {
   var terms = List<Text>()
   for shift in own.sorted_by(shift => shift.span.start) {
     minutes = shift.span.shared_minutes(period.span)
-    added = shift.added_minutes_in(period.span)
     if minutes > 0 { terms.push(term_text(minutes, shift.role)) }
-    if added > 0 { terms.push("{term_text(added, shift.added_role)} (added)") }
+    added = shift.added else continue
+    added_minutes = added.span.shared_minutes(period.span)
+    if added_minutes > 0 { terms.push("{term_text(added_minutes, added.role)} (added)") }
   }
 
   terms.join(" + ")
