@@ -1,11 +1,15 @@
 // Shares out one period's tips, in proportion to minutes, worked or added, times role weight.
 import ./money { Money }
-import ./night { Period, Role, Shift, Span }
+import ./night { Minute, Period, Role, Shift, Span }
 
 // Minutes times weight.
 pub type Points = Decimal(2)
 
-pub data Share { person: Text, points: Points, amount: Money }
+// Some of a person's minutes in a period, which all count in one role.
+pub data Term { minutes: Minute, role: Role, is_added: Bool }
+
+// The points come from the terms, which are what the sheet prints.
+pub data Share { person: Text, terms: List<Term>, points: Points, amount: Money }
 
 // How a period's tips were shared. There's a share for each of the crew, even if it's 0.
 pub data Split { period: Period, shares: List<Share> }
@@ -27,11 +31,15 @@ spec fn span_points(role: Role, span: Span, period: Period) -> Int {
   role.weight.units * max(min(span.end, period.span.end) - max(span.start, period.span.start), 0)
 }
 
-// Worked and added minutes each count in their own role, in a period that their person worked in.
-spec fn exact_shift_points(shift: Shift, period: Period, shifts: [Shift]) -> Int {
-  if not worked_in(shift.person, period, shifts) { return 0 }
+// Worked and added minutes each count in their own role.
+spec fn counted_points(shift: Shift, period: Period) -> Int {
   span_points(shift.role, shift.span, period)
     + if shift.added is some(added) { span_points(added.role, added.span, period) } else { 0 }
+}
+
+// A shift has points only in a period that its person worked in.
+spec fn exact_shift_points(shift: Shift, period: Period, shifts: [Shift]) -> Int {
+  if worked_in(shift.person, period, shifts) { counted_points(shift, period) } else { 0 }
 }
 
 spec fn exact_points(person: Text, period: Period, shifts: [Shift]) -> Int {
@@ -40,6 +48,10 @@ spec fn exact_points(person: Text, period: Period, shifts: [Shift]) -> Int {
   } else {
     0
   })
+}
+
+spec fn term_points(terms: [Term]) -> Int {
+  terms.sum(term => term.role.weight.units * term.minutes)
 }
 
 // The points of every shift, whoever worked it.
@@ -64,6 +76,8 @@ pub spec fn is_fair_share(share: Share, period: Period, shifts: [Shift]) -> Bool
   points = exact_points(share.person, period, shifts)
   pool = pool_points(period, shifts)
   share.points.units == points
+    and term_points(share.terms) == points
+    and share.terms.is_empty() == not worked_in(share.person, period, shifts)
     and (share.amount == 0 or (share.amount > 0 and worked_in(share.person, period, shifts)))
     and (period.tips == 0 or -pool < share.amount.units * pool - period.tips.units * points < pool)
 }
@@ -85,36 +99,51 @@ pub spec fn earned_cents(person: Text, splits: [Split]) -> Int {
   splits.sum(split => own_cents(person, split.shares))
 }
 
-fn shift_points(shift: Shift, period: Period) -> Points {
-  var units = shift.role.weight.units * shift.span.shared_minutes(period.span)
-  if shift.added is some(added) {
-    units += added.role.weight.units * added.span.shared_minutes(period.span)
+// Returns the person's minutes that count in the period, in order of time. There are none unless
+// they really worked in it, so added minutes alone never get someone a share.
+fn terms_for(person: Text, period: Period, shifts: [Shift]) -> List<Term> {
+  claim term_points(result) == exact_points(person, period, shifts)
+  claim result.is_empty() == not worked_in(person, period, shifts)
+
+  own = shifts.filter(shift => shift.person == person)
+  if own.all(shift => shift.span.shared_minutes(period.span) == 0) { return [] }
+
+  in_order = own.sorted_by(shift => shift.span.start)
+  var terms = List<Term>()
+  for done, shift in in_order {
+    invariant term_points(terms) == in_order[..done].sum(each => counted_points(each, period))
+    invariant if worked_in(person, period, in_order[..done]) { not terms.is_empty() }
+
+    terms += shift_terms(shift, period)
   }
 
-  Points.units(units)
+  terms
 }
 
-// Added minutes alone never get someone a share of a period.
-fn person_points(person: Text, period: Period, shifts: [Shift]) -> Points {
-  claim result >= 0 and result.units == exact_points(person, period, shifts)
-  claim result == 0 or worked_in(person, period, shifts)
+fn shift_terms(shift: Shift, period: Period) -> List<Term> {
+  claim term_points(result) == counted_points(shift, period)
+  claim if shift.span.shared_minutes(period.span) > 0 { not result.is_empty() }
 
-  var points: Points = 0, has_worked = false
-  for done, shift in shifts {
-    invariant if worked_in(person, period, shifts) {
-      points.units == shifts[..done].sum(each => if each.person == person {
-        exact_shift_points(each, period, shifts)
-      } else {
-        0
-      })
-    }
-
-    if shift.person != person { continue }
-    points += shift_points(shift, period)
-    if shift.span.shared_minutes(period.span) > 0 { has_worked = true }
+  var terms = List<Term>()
+  worked = shift.span.shared_minutes(period.span)
+  if worked > 0 {
+    terms.push(Term { minutes: worked, role: shift.role, is_added: false })
   }
 
-  if has_worked { points } else { 0 }
+  if shift.added is some(added) {
+    minutes = added.span.shared_minutes(period.span)
+    if minutes > 0 {
+      terms.push(Term { minutes, role: added.role, is_added: true })
+    }
+  }
+
+  terms
+}
+
+fn points_of(terms: [Term]) -> Points {
+  claim result >= 0 and result.units == term_points(terms)
+
+  Points.units(terms.sum(term => term.role.weight.units * term.minutes))
 }
 
 // Each share is rounded down, and the cents that are left go to those who lost the most by that, or
@@ -159,7 +188,13 @@ pub fn split(period: Period, shifts: [Shift], crew: [Text]) -> Split {
   claim if succeeds and is_whole_crew(crew, shifts) { is_fair_split(result, period, shifts, crew) }
 
   proof if is_whole_crew(crew, shifts) { crew_holds_the_pool(period, shifts, crew) }
-  points = crew.map(person => person_points(person, period, shifts))
+  terms = crew.map(person => terms_for(person, period, shifts))
+  prove every at, person in crew {
+    term_points(terms[at]) == exact_points(person, period, shifts)
+      and terms[at].is_empty() == not worked_in(person, period, shifts)
+  }
+
+  points = terms.map(own => points_of(own))
   tips: Money = period.tips
   amounts = if tips == 0 {
     List.filled(crew.size, tips)
@@ -170,6 +205,7 @@ pub fn split(period: Period, shifts: [Shift], crew: [Text]) -> Split {
 
   shares = List.filled_by(crew.size, at => Share {
     person: crew[at],
+    terms: terms[at],
     points: points[at],
     amount: amounts[at],
   })

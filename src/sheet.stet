@@ -5,10 +5,10 @@ import unicode
 import ./cash { Stack, Till }
 import ./fields { clock_text }
 import ./money { Money }
-import ./night { Night, Period, Role, Shift, Span }
+import ./night { Night, Period, Shift, Span }
 import ./payout { Payee, Payout }
 import ./payroll { Row, Statement }
-import ./shares { Split }
+import ./shares { Split, Term }
 
 // A longer gap since the last night is pointed out, since it may be a mistyped date.
 const usual_gap_days = 14
@@ -29,7 +29,7 @@ pub fn render(
   var sections: List<Text> = [top]
   for split in payout.splits.sorted_by(split => split.period.span.start) {
     cards = payout.card_splits.first_where(each => each.period.name == split.period.name)
-    sections.push(period_section(split, cards, night.shifts))
+    sections.push(period_section(split, cards))
   }
 
   sections.push(envelope_section(payout))
@@ -136,12 +136,12 @@ fn section(title: Str, rows: [List<Text>], alignments: [unicode.Align]) -> Text 
 }
 
 // `cards` is the split of the same period's card tips, if it has a card line.
-fn period_section(split: Split, cards: read Split?, shifts: [Shift]) -> Text {
+fn period_section(split: Split, cards: read Split?) -> Text {
   period = split.period
   var rows = List<List<Text>>()
   for at, share in split.shares {
-    work = work_text(share.person, period, shifts)
-    if work.is_empty() { continue }
+    if share.terms.is_empty() { continue }
+    work = share.terms.map(term => term_text(term)).join(" + ")
     var row: List<Text> = [share.person, work, "{share.points}", "{share.amount}"]
     if cards is some(card) { row.push("{card.shares[at].amount}") }
     rows.push(row)
@@ -163,25 +163,10 @@ fn period_section(split: Split, cards: read Split?, shifts: [Shift]) -> Text {
   section(title, rows, [:left, :left, :right, :right, :right])
 }
 
-// Returns text such as "120 x 1 server + 60 x 0.5 host", which is empty if they weren't there.
-fn work_text(person: Text, period: Period, shifts: [Shift]) -> Text {
-  own = shifts.filter(shift => shift.person == person)
-  if own.all(shift => shift.span.shared_minutes(period.span) == 0) { return "" }
-
-  var terms = List<Text>()
-  for shift in own.sorted_by(shift => shift.span.start) {
-    minutes = shift.span.shared_minutes(period.span)
-    if minutes > 0 { terms.push(term_text(minutes, shift.role)) }
-    added = shift.added else continue
-    added_minutes = added.span.shared_minutes(period.span)
-    if added_minutes > 0 { terms.push("{term_text(added_minutes, added.role)} (added)") }
-  }
-
-  terms.join(" + ")
-}
-
-fn term_text(minutes: Int, role: Role) -> Text {
-  "{minutes} x {role.weight.text().without_trailing_zeros()} {role.name}"
+// Returns text such as "120 x 1 server", or "60 x 0.5 host (added)".
+fn term_text(term: Term) -> Text {
+  weight = term.role.weight.text().without_trailing_zeros()
+  "{term.minutes} x {weight} {term.role.name}{if term.is_added { " (added)" } else { "" }}"
 }
 
 fn balance_text(balance: Money) -> Text {
