@@ -1,5 +1,5 @@
 // Shares out one period's tips, in proportion to minutes, worked or added, times role weight.
-import ./money { Money }
+import ./money { Amount, Money }
 import ./night { Minute, Period, Role, Shift, Span }
 
 // Minutes times weight.
@@ -70,16 +70,22 @@ pub spec fn is_whole_crew(crew: [Text], shifts: [Shift]) -> Bool {
     and (every person in crew { crew.count(each => each == person) == 1 })
 }
 
-// The share has the person's own points, and is less than a cent from tips * points / all points.
-// It's 0 if they didn't work in the period.
+// It's less than a cent from tips * points / pool, and is 0 if there are no tips or no points.
+spec fn is_fair_part(cents: Int, tips: Int, points: Int, pool: Int) -> Bool {
+  if tips == 0 or points == 0 { return cents == 0 }
+  cents >= 0 and -pool < cents * pool - tips * points < pool
+}
+
+// The share has the person's own points, and a fair part of the tips by those. It has no terms and
+// no money if they didn't work in the period.
 pub spec fn is_fair_share(share: Share, period: Period, shifts: [Shift]) -> Bool {
   points = exact_points(share.person, period, shifts)
-  pool = pool_points(period, shifts)
+  has_worked = worked_in(share.person, period, shifts)
   share.points.units == points
     and term_points(share.terms) == points
-    and share.terms.is_empty() == not worked_in(share.person, period, shifts)
-    and (share.amount == 0 or (share.amount > 0 and worked_in(share.person, period, shifts)))
-    and (period.tips == 0 or -pool < share.amount.units * pool - period.tips.units * points < pool)
+    and share.terms.is_empty() == not has_worked
+    and (has_worked or share.amount == 0)
+    and is_fair_part(share.amount.units, period.tips.units, points, pool_points(period, shifts))
 }
 
 // Each of the crew has a fair share of this period, and the shares add up to its tips.
@@ -146,63 +152,22 @@ fn points_of(terms: [Term]) -> Points {
   Points.units(terms.sum(term => term.role.weight.units * term.minutes))
 }
 
-// Each share is rounded down, and the cents that are left go to those who lost the most by that, or
-// in a tie to whoever comes first in `crew`.
 pub fn split(period: Period, shifts: [Shift], crew: [Text]) -> Split {
-  claim if succeeds { result.period == period and result.shares.size == crew.size }
-  claim if succeeds {
-    every at, share in result.shares { share.person == crew[at] }
-  }
+  proved require is_whole_crew(crew, shifts)
+  claim succeeds == can_be_shared(period, shifts)
+  claim if succeeds { is_fair_split(result, period, shifts, crew) }
 
-  // It's refused only if there are tips and nobody has any points.
-  claim fails == (period.tips > 0 and crew.all(person => exact_points(person, period, shifts) == 0))
-  claim if succeeds {
-    every share in result.shares {
-      share.points.units == exact_points(share.person, period, shifts)
-    }
-  }
-
-  // Every cent goes to someone.
-  claim if succeeds {
-    result.shares.sum(share => share.amount.units) == period.tips.units
-  }
-
-  // Nobody shares in tips from a period that they didn't work, and nobody's share is negative.
-  claim if succeeds {
-    every share in result.shares {
-      share.amount == 0 or (share.amount > 0 and worked_in(share.person, period, shifts))
-    }
-  }
-
-  // Each share is less than a cent from tips * points / all points.
-  claim if succeeds and period.tips > 0 {
-    all_points = result.shares.sum(share => share.points.units)
-    every share in result.shares {
-      -all_points
-        < share.amount.units * all_points - period.tips.units * share.points.units
-        < all_points
-    }
-  }
-
-  claim if is_whole_crew(crew, shifts) { succeeds == can_be_shared(period, shifts) }
-  claim if succeeds and is_whole_crew(crew, shifts) { is_fair_split(result, period, shifts, crew) }
-
-  proof if is_whole_crew(crew, shifts) { crew_holds_the_pool(period, shifts, crew) }
+  proof crew_holds_the_pool(period, shifts, crew)
   terms = crew.map(person => terms_for(person, period, shifts))
+  points = terms.map(own => points_of(own))
   prove every at, person in crew {
     term_points(terms[at]) == exact_points(person, period, shifts)
       and terms[at].is_empty() == not worked_in(person, period, shifts)
+      and points[at].units == exact_points(person, period, shifts)
   }
 
-  points = terms.map(own => points_of(own))
-  tips: Money = period.tips
-  amounts = if tips == 0 {
-    List.filled(crew.size, tips)
-  } else {
-    tips.split_by_weights(points.map(each => each.units))
-      else fail NobodyToShare { period: period.name }
-  }
-
+  prove points.sum(each => each.units) == pool_points(period, shifts)
+  amounts = divide(period.tips, points) else fail NobodyToShare { period: period.name }
   shares = List.filled_by(crew.size, at => Share {
     person: crew[at],
     terms: terms[at],
@@ -211,6 +176,23 @@ pub fn split(period: Period, shifts: [Shift], crew: [Text]) -> Split {
   })
 
   Split { period, shares }
+}
+
+// Each part is rounded down, and the cents that are left go to those who lost the most by that, or
+// in a tie to whoever comes first. Returns none if there are tips and nobody has any points.
+fn divide(tips: Amount, points: [Points]) -> List<Money>? {
+  proved require every each in points { each >= 0 }
+  claim (result is none) == (tips > 0 and points.all(each => each == 0))
+  claim if result is some(parts) {
+    parts.size == points.size
+      and parts.sum(part => part.units) == tips.units
+      and every at, part in parts {
+        is_fair_part(part.units, tips.units, points[at].units, points.sum(each => each.units))
+      }
+  }
+
+  if tips == 0 { return List.filled(points.size, Money(0)) }
+  Money(tips).split_by_weights(points.map(each => each.units))
 }
 
 // The split of each period, and what each of the crew earned from all of them.
