@@ -66,7 +66,9 @@ fn points(stints: [Stint], minimum: Minimum) -> Int {
   }
 
   night = night_file.parse(text)
-  shares.split(night.periods[0], night.shifts, ["Ana"]).shares[0].points.units / 100
+  shares.split_all(night.periods, night.shifts, night.crew())[0].shares
+      .sum(share => share.points.units)
+    / 100
 }
 
 test "staying on lowers the worth of no minutes but those that I stay for" (

@@ -18,7 +18,13 @@ pub const max_weight: Hundredths = 1_000_000
 // What a minute of work in a role counts for.
 pub type Weight = Hundredths where 0 <= it <= max_weight
 
-pub data Period { name: Text, span: Span, tips: Amount }
+// Tips of each tender are shared separately, by the same points.
+pub type Tender = cash | card
+
+// What a period's card line gives. If several can't be shared, the refusal names the first line's.
+pub data CardTips { amount: Amount, line_number: Int }
+
+pub data Period { name: Text, span: Span, cash: Amount, card: CardTips? = none }
 
 pub data Role { name: Text, weight: Weight }
 
@@ -32,7 +38,6 @@ pub data Shift { person: Text, role: Role, span: Span, added: AddedTime? = none 
 pub data Night {
   date: time.Date,
   periods: List<Period>,
-  card_periods: List<Period>,  // Each period that has a card line, with just its tips on cards.
   shifts: List<Shift>,
   drawer: List<Stack>,  // One stack for each value, with the largest first.
   max_over: Amount,     // How much more than is due an envelope may hold.

@@ -5,7 +5,7 @@ import ./cash { Stack }
 import ./fields { ClockTime, Mistake }
 import ./min_shift
 import ./money { Amount, Money, max_amount }
-import ./night { Minute, Night, Period, Role, Shift, minutes_per_day }
+import ./night { CardTips, Minute, Night, Period, Role, Shift, minutes_per_day }
 
 const default_day_start = 5 * 60
 const default_max_over: Amount = 5
@@ -36,7 +36,6 @@ type Draft {
   min_shift: Minute? = none,
   roles: Map<Text, Role> = Map(),
   periods: Map<Text, Period> = Map(),
-  card_periods: Map<Text, Period> = Map(),
   total_tips: Amount = 0,
   spellings: Map<Text, Text>,
   shifts: List<Shift> = [],
@@ -68,7 +67,6 @@ pub fn parse(text: Str, known_people: [Text] = []) -> Night {
   Night {
     date,
     periods: draft.periods.values(),
-    card_periods: draft.card_periods.values(),
     shifts: min_shift.top_up(draft.shifts, draft.min_shift else 0, day_end),
     drawer: draft.drawer.sorted_by(stack => -stack.value.units),
     max_over: draft.max_over else default_max_over,
@@ -155,7 +153,7 @@ fn Draft.add(edit self, line: Line) {
     (:drawer, [value, "x" | "X", count]) => @add_stack(value, count)
     (:tips, [_, .., span, tips]) => @add_period(fields.name(words[..words.size - 2]), span, tips)
     (:shift, [_, .., role, span]) => @add_shift(fields.name(words[..words.size - 2]), role, span)
-    (:card, [_, .., tips]) => @add_card(words[..words.size - 1].join(" "), tips)
+    (:card, [_, .., tips]) => @add_card(words[..words.size - 1].join(" "), tips, line.number)
     else => fail Mistake { message: "expected {line.keyword.word} {line.keyword.operands}" }
   }
 }
@@ -172,20 +170,20 @@ fn Draft.add_period(edit self, name: Str, span: Str, tips: Str) {
   period = Period {
     name,
     span: fields.span(span, @day_start else default_day_start),
-    tips: fields.amount(tips),
+    cash: fields.amount(tips),
   }
 
-  @count_tips(period.tips)
+  @count_tips(period.cash)
   @periods[key] = period
 }
 
-fn Draft.add_card(edit self, name: Str, tips: Str) {
+fn Draft.add_card(edit self, name: Str, tips: Str, line_number: Int) {
   key = name_key(name)
-  if @card_periods.has(key) { fail repeated("the card line for {name}") }
-  in_cash = @periods.get(key) else fail Mistake { message: "there's no tips line for '{name}'" }
-  period = Period { ..in_cash, tips: fields.amount(tips) }
-  @count_tips(period.tips)
-  @card_periods[key] = period
+  period = @periods.get(key) else fail Mistake { message: "there's no tips line for '{name}'" }
+  if period.card is not none { fail repeated("the card line for {name}") }
+  amount = fields.amount(tips)
+  @count_tips(amount)
+  @periods[key].card = CardTips { amount, line_number }
 }
 
 fn Draft.count_tips(edit self, tips: Amount) {

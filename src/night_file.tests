@@ -24,7 +24,7 @@ test "lines come in any order, with comments, and with names of several words" {
   expect "{night.date}" == "2027-01-08"
   expect night.drawer == [Stack { value: 20, count: 3 }, Stack { value: 0.25, count: 8 }]
   expect night.periods
-    == [Period { name: "late bar", span: Span { start: 1380, end: 1560 }, tips: 80.50 }]
+    == [Period { name: "late bar", span: Span { start: 1380, end: 1560 }, cash: 80.50 }]
   busser = Role { name: "busser", weight: 0.5 }
   expect night.shifts
     == [Shift { person: "Mary Ann", role: busser, span: Span { start: 1320, end: 1800 } }]
@@ -125,9 +125,14 @@ test "a card line names a period in any spelling, from anywhere in the file" {
     drawer 1 x 0
     """)
 
-  expect night.periods.map(period => period.tips) == [45, 0]
-  expect night.card_periods
-    == [Period { name: "late-night bar", span: Span { start: 1380, end: 1560 }, tips: 90.50 }]
+  expect night.periods.map(period => period.cash) == [45, 0]
+  expect night.periods[0].card is none
+  expect night.periods[1] == Period {
+    name: "late-night bar",
+    span: Span { start: 1380, end: 1560 },
+    cash: 0,
+    card: CardTips { amount: 90.50, line_number: 1 },
+  }
 }
 
 test "a mistake in a card line is reported with its line" {
@@ -200,7 +205,7 @@ test "a card line that runs together with any other is refused" {
   at = each(0..whole_night.size)
   card = "card jar 1 40"
   var lines = whole_night.map(line => Text(line))
-  expect parse((lines + [card]).join("\n")).card_periods.size == 1
+  expect parse((lines + [card]).join("\n")).periods.count(period => period.card is not none) == 1
   lines[at] = each([lines[at], card], [card, lines[at]]).join(each(" ", ", ", ";"))
   expect parse(lines.join("\n")) fails Invalid { .. }
 }

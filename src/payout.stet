@@ -1,11 +1,12 @@
 // Works out a whole night's payout.
 import time
 import ./cash { Till, cents_in, values_in }
+import ./earnings { earned_cents, tips_while_working }
 import ./money { Amount, Money }
-import ./night { Night }
+import ./night { Night, Tender }
 import ./packing { worth_cents }
 import ./search
-import ./shares { Split, can_be_shared, earned_cents, is_fair_split, tips_while_working }
+import ./shares { Split, are_fair_splits, can_be_shared, tips_cents }
 
 // A balance is positive if the person is short, and negative if they've been overpaid. What they
 // earned on cards isn't in `earned`, since it waits for payroll.
@@ -23,7 +24,6 @@ fn Payee.is_within_limit(self, max_over: Amount) -> Bool {
 pub data Payout {
   date: time.Date,
   splits: List<Split>,
-  card_splits: List<Split>,
   payees: List<Payee>,
   till: Till,
   is_best: Bool,
@@ -31,8 +31,26 @@ pub data Payout {
 
 // All of the night's tips, in cash and on cards, have someone to go to.
 pub spec fn has_sharers(night: Night) -> Bool {
-  (every period in night.periods { can_be_shared(period, night.shifts) })
-    and (every period in night.card_periods { can_be_shared(period, night.shifts) })
+  every period in night.periods { can_be_shared(period, night.shifts) }
+}
+
+spec fn payee_cents(payee: Payee, tender: Tender) -> Int {
+  match tender {
+    :cash => payee.earned.units
+    :card => payee.card.units
+  }
+}
+
+// What the payees earn adds up to the night's tips. Each earns the sum of their own shares, which
+// is no more than the tips of the periods that they worked in.
+spec fn earn_their_shares(payees: [Payee], splits: [Split], night: Night, tender: Tender) -> Bool {
+  payees.sum(payee => payee_cents(payee, tender))
+      == night.periods.sum(period => tips_cents(period, tender))
+    and every payee in payees {
+      cents = payee_cents(payee, tender)
+      cents == earned_cents(payee.person, splits, tender)
+        and 0 <= cents <= tips_while_working(payee.person, night.periods, night.shifts, tender)
+    }
 }
 
 pub fn settle(
@@ -74,51 +92,12 @@ pub fn settle(
     }
   }
 
-  // Each period is shared fairly among the payees.
+  // Each period is shared fairly among the payees, in cash and on cards.
   claim if succeeds {
     people = result.payees.map(payee => payee.person)
-    result.splits.size == night.periods.size and every at, period in night.periods {
-      is_fair_split(result.splits[at], period, night.shifts, people)
+    are_fair_splits(result.splits, night.periods, night.shifts, people) and every tender: Tender {
+      earn_their_shares(result.payees, result.splits, night, tender)
     }
-  }
-
-  // Each person earns the sum of their own shares.
-  claim if succeeds {
-    every payee in result.payees {
-      payee.earned.units == earned_cents(payee.person, result.splits)
-    }
-  }
-
-  // What the staff earn adds up to the night's tips.
-  claim if succeeds {
-    result.payees.sum(payee => payee.earned.units) == night.periods.sum(period => period.tips.units)
-  }
-
-  // Nobody earns more than the tips of the periods that they worked in.
-  claim if succeeds {
-    every payee in result.payees {
-      0 <= payee.earned.units <= tips_while_working(payee.person, night.periods, night.shifts)
-    }
-  }
-
-  // Card tips are shared by the same rules, apart from the cash.
-  claim if succeeds {
-    people = result.payees.map(payee => payee.person)
-    result.card_splits.size == night.card_periods.size and every at, period in night.card_periods {
-      is_fair_split(result.card_splits[at], period, night.shifts, people)
-    }
-  }
-
-  claim if succeeds {
-    every payee in result.payees {
-      payee.card.units == earned_cents(payee.person, result.card_splits)
-        and payee.card.units <= tips_while_working(payee.person, night.card_periods, night.shifts)
-    }
-  }
-
-  claim if succeeds {
-    result.payees.sum(payee => payee.card.units)
-      == night.card_periods.sum(period => period.tips.units)
   }
 
   // Nobody is paid twice.
@@ -143,14 +122,17 @@ pub fn settle(
   }
 
   people = people_to_pay(night, balances)
-  earnings = shares.split_all(night.periods, night.shifts, people)
-  cards = shares.split_all(night.card_periods, night.shifts, people)
+  splits = shares.split_all(night.periods, night.shifts, people)
+  in_cash = earnings.totals(splits, people, :cash)
+  on_cards = earnings.totals(splits, people, :card)
+  proof earnings.fair_splits_add_up(splits, night.periods, night.shifts, people, :cash)
+  proof earnings.fair_splits_add_up(splits, night.periods, night.shifts, people, :card)
   unpaid = List.filled_by(people.size, at => Payee {
     person: people[at],
     brought_forward: balances.get(people[at]) else 0,
-    earned: earnings.totals[at],
+    earned: in_cash[at],
     paid: 0,
-    card: cards.totals[at],
+    card: on_cards[at],
   })
 
   (till, is_best) = fill_till(night, unpaid.map(payee => payee.due().units), search_steps)
@@ -162,14 +144,7 @@ pub fn settle(
     panic("the search keeps each envelope within its limit")
   }
 
-  Payout {
-    date: night.date,
-    splits: earnings.splits,
-    card_splits: cards.splits,
-    payees,
-    till,
-    is_best,
-  }
+  Payout { date: night.date, splits, payees, till, is_best }
 }
 
 // Returns a till with an envelope for each of `dues`, and whether it's known to be the closest

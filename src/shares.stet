@@ -1,6 +1,6 @@
-// Shares out one period's tips, in proportion to minutes, worked or added, times role weight.
+// Shares out each period's tips, in proportion to minutes, worked or added, times role weight.
 import ./money { Amount, Money }
-import ./night { Minute, Period, Role, Shift, Span }
+import ./night { Minute, Period, Role, Shift, Span, Tender }
 
 // Minutes times weight.
 pub type Points = Decimal(2)
@@ -9,13 +9,27 @@ pub type Points = Decimal(2)
 pub data Term { minutes: Minute, role: Role, is_added: Bool }
 
 // The points come from the terms, which are what the sheet prints.
-pub data Share { person: Text, terms: List<Term>, points: Points, amount: Money }
+pub data Share { person: Text, terms: List<Term>, points: Points, cash: Money, card: Money }
 
 // How a period's tips were shared. There's a share for each of the crew, even if it's 0.
 pub data Split { period: Period, shares: List<Share> }
 
 // A period has tips, and nobody has any points in it.
 pub data NobodyToShare { period: Text }
+
+pub spec fn tips_cents(period: Period, tender: Tender) -> Int {
+  match tender {
+    :cash => period.cash.units
+    :card => period.card?.amount.units else 0
+  }
+}
+
+pub spec fn share_cents(share: Share, tender: Tender) -> Int {
+  match tender {
+    :cash => share.cash.units
+    :card => share.card.units
+  }
+}
 
 // Added minutes aren't work.
 pub spec fn worked_in(person: Text, period: Period, shifts: [Shift]) -> Bool {
@@ -61,7 +75,8 @@ spec fn pool_points(period: Period, shifts: [Shift]) -> Int {
 
 // The period has no tips, or some shift has points in it.
 pub spec fn can_be_shared(period: Period, shifts: [Shift]) -> Bool {
-  period.tips == 0 or any shift in shifts { exact_shift_points(shift, period, shifts) > 0 }
+  (tips_cents(period, :cash) == 0 and tips_cents(period, :card) == 0)
+    or any shift in shifts { exact_shift_points(shift, period, shifts) > 0 }
 }
 
 // Everyone who worked is in the crew, and nobody is in it twice.
@@ -84,25 +99,60 @@ pub spec fn is_fair_share(share: Share, period: Period, shifts: [Shift]) -> Bool
   share.points.units == points
     and term_points(share.terms) == points
     and share.terms.is_empty() == not has_worked
-    and (has_worked or share.amount == 0)
-    and is_fair_part(share.amount.units, period.tips.units, points, pool_points(period, shifts))
+    and every tender: Tender {
+      cents = share_cents(share, tender)
+      (has_worked or cents == 0)
+        and is_fair_part(cents, tips_cents(period, tender), points, pool_points(period, shifts))
+    }
 }
 
 // Each of the crew has a fair share of this period, and the shares add up to its tips.
 pub spec fn is_fair_split(split: Split, period: Period, shifts: [Shift], crew: [Text]) -> Bool {
   split.period == period
     and split.shares.map(share => share.person) == crew
-    and split.shares.sum(share => share.amount.units) == period.tips.units
     and (every share in split.shares { is_fair_share(share, period, shifts) })
+    and every tender: Tender {
+      split.shares.sum(share => share_cents(share, tender)) == tips_cents(period, tender)
+    }
 }
 
-spec fn own_cents(person: Text, shares: [Share]) -> Int {
-  shares.sum(share => if share.person == person { share.amount.units } else { 0 })
+// There's a fair split of each period, in the same order.
+pub spec fn are_fair_splits(
+  splits: [Split],
+  periods: [Period],
+  shifts: [Shift],
+  crew: [Text],
+) -> Bool {
+  splits.size == periods.size
+    and every at, period in periods { is_fair_split(splits[at], period, shifts, crew) }
 }
 
-// The sum of the shares that have this person's name.
-pub spec fn earned_cents(person: Text, splits: [Split]) -> Int {
-  splits.sum(split => own_cents(person, split.shares))
+pub fn split_all(periods: [Period], shifts: [Shift], crew: [Text]) -> List<Split> {
+  proved require is_whole_crew(crew, shifts)
+  claim succeeds == every period in periods { can_be_shared(period, shifts) }
+  claim if succeeds { are_fair_splits(result, periods, shifts, crew) }
+
+  var splits = List<Split>(), with_unshared_cards = List<Period>()
+  for done, period in periods {
+    invariant with_unshared_cards.is_empty()
+      == every each in periods[..done] { can_be_shared(each, shifts) }
+    invariant if with_unshared_cards.is_empty() {
+      are_fair_splits(splits, periods[..done], shifts, crew)
+    }
+
+    // A refusal names a period with cash tips before one with only card tips.
+    match split(period, shifts, crew) {
+      some(next) => splits.push(next)
+      none if period.cash > 0 => fail NobodyToShare { period: period.name }
+      none => with_unshared_cards.push(period)
+    }
+  }
+
+  if with_unshared_cards.min_by(period => period.card?.line_number else 0) is some(first) {
+    fail NobodyToShare { period: first.name }
+  }
+
+  splits
 }
 
 // Returns the person's minutes that count in the period, in order of time. There are none unless
@@ -152,10 +202,11 @@ fn points_of(terms: [Term]) -> Points {
   Points.units(terms.sum(term => term.role.weight.units * term.minutes))
 }
 
-pub fn split(period: Period, shifts: [Shift], crew: [Text]) -> Split {
+// Returns none if the period has tips, and nobody has any points in it.
+fn split(period: Period, shifts: [Shift], crew: [Text]) -> Split? {
   proved require is_whole_crew(crew, shifts)
-  claim succeeds == can_be_shared(period, shifts)
-  claim if succeeds { is_fair_split(result, period, shifts, crew) }
+  claim (result is not none) == can_be_shared(period, shifts)
+  claim if result is some(found) { is_fair_split(found, period, shifts, crew) }
 
   proof crew_holds_the_pool(period, shifts, crew)
   terms = crew.map(person => terms_for(person, period, shifts))
@@ -167,12 +218,14 @@ pub fn split(period: Period, shifts: [Shift], crew: [Text]) -> Split {
   }
 
   prove points.sum(each => each.units) == pool_points(period, shifts)
-  amounts = divide(period.tips, points) else fail NobodyToShare { period: period.name }
+  cash = try divide(period.cash, points)
+  card = try divide(period.card?.amount else 0, points)
   shares = List.filled_by(crew.size, at => Share {
     person: crew[at],
     terms: terms[at],
     points: points[at],
-    amount: amounts[at],
+    cash: cash[at],
+    card: card[at],
   })
 
   Split { period, shares }
@@ -195,69 +248,6 @@ fn divide(tips: Amount, points: [Points]) -> List<Money>? {
   Money(tips).split_by_weights(points.map(each => each.units))
 }
 
-// The split of each period, and what each of the crew earned from all of them.
-pub data Earnings { splits: List<Split>, totals: List<Money> }
-
-pub spec fn tips_while_working(person: Text, periods: [Period], shifts: [Shift]) -> Int {
-  periods.sum(period => if worked_in(person, period, shifts) { period.tips.units } else { 0 })
-}
-
-pub fn split_all(periods: [Period], shifts: [Shift], crew: [Text]) -> Earnings {
-  proved require is_whole_crew(crew, shifts)
-  claim succeeds == every period in periods { can_be_shared(period, shifts) }
-  claim if succeeds {
-    result.splits.size == periods.size
-      and every at, period in periods { is_fair_split(result.splits[at], period, shifts, crew) }
-  }
-
-  claim if succeeds {
-    every at, total in result.totals { total.units == earned_cents(crew[at], result.splits) }
-  }
-
-  claim if succeeds { result.totals.size == crew.size }
-  claim if succeeds {
-    result.totals.sum(total => total.units) == periods.sum(period => period.tips.units)
-  }
-
-  claim if succeeds {
-    every at, total in result.totals {
-      0 <= total.units <= tips_while_working(crew[at], periods, shifts)
-    }
-  }
-
-  var splits = List<Split>(), totals = List.filled(crew.size, Money(0))
-  for done, period in periods {
-    invariant every at, total in totals {
-      0 <= total.units <= tips_while_working(crew[at], periods[..done], shifts)
-    }
-
-    next = split(period, shifts, crew)
-    prove every at, share in next.shares {
-      own_cents(crew[at], next.shares) == share.amount.units
-    } by {
-      own_share(next.shares, crew, at)
-    }
-
-    add_shares(edit totals, next.shares)
-    splits.push(next)
-  }
-
-  Earnings { splits, totals }
-}
-
-fn add_shares(edit totals: List<Money>, shares: [Share]) {
-  require totals.size == shares.size
-  claim totals.size == shares.size
-  claim every at, share in shares {
-    totals[at].units == (old totals)[at].units + share.amount.units
-  }
-
-  claim totals.sum(total => total.units)
-    == (old totals).sum(total => total.units) + shares.sum(share => share.amount.units)
-
-  for at, share in shares { totals[at] += share.amount }
-}
-
 // No shift's points are left out or counted twice.
 proof fn crew_holds_the_pool(period: Period, shifts: [Shift], crew: [Text]) {
   require is_whole_crew(crew, shifts)
@@ -274,10 +264,4 @@ proof fn crew_holds_the_pool(period: Period, shifts: [Shift], crew: [Text]) {
     person => exact_points(person, period, shifts),
     shift => exact_shift_points(shift, period, shifts),
   )
-}
-
-proof fn own_share(shares: [Share], crew: [Text], at: Int) {
-  require shares.map(share => share.person) == crew
-  require 0 <= at < crew.size and crew.count(each => each == crew[at]) == 1
-  claim own_cents(crew[at], shares) == shares[at].amount.units
 }

@@ -10,10 +10,14 @@ fn shift(person: Str, weight: Weight, span: Span) -> Shift {
   Shift { person, role: Role { name: "server", weight }, span }
 }
 
-fn dinner(tips: Amount) -> Period { Period { name: "dinner", span: hours(17, 23), tips } }
+fn dinner(cash: Amount) -> Period { Period { name: "dinner", span: hours(17, 23), cash } }
+
+fn shares_of(period: Period, shifts: [Shift], crew: [Text]) -> List<Share> {
+  split_all([period], shifts, crew)[0].shares
+}
 
 fn amounts(period: Period, shifts: [Shift]) -> Text {
-  "{split(period, shifts, ["Ana", "Ben", "Cy"]).shares.map(share => share.amount)}"
+  "{shares_of(period, shifts, ["Ana", "Ben", "Cy"]).map(share => share.cash)}"
 }
 
 test "tips follow the hours inside the period, times the role's weight" {
@@ -57,9 +61,9 @@ test "the odd cent of a tie goes to each person in turn" {
   var winners = List<Text>()
   for day in 1..=3 {
     date = january(day)
-    crew = Night { date, periods: [], card_periods: [], shifts, drawer: [], max_over: 0 }.crew()
-    for share in split(dinner(1), shifts, crew).shares {
-      if share.amount == 0.34 { winners.push(share.person) }
+    crew = Night { date, periods: [], shifts, drawer: [], max_over: 0 }.crew()
+    for share in shares_of(dinner(1), shifts, crew) {
+      if share.cash == 0.34 { winners.push(share.person) }
     }
   }
 
@@ -78,9 +82,9 @@ test "points match a count of each minute" (period: Period, work: List<(Worker, 
   }
 
   crew: List<Text> = ["ana", "ben", "cy"]
-  if period.tips > 0 and expected.sum() == 0 {
-    expect split(period, shifts, crew) fails NobodyToShare { .. }
+  if period.cash + (period.card?.amount else 0) > 0 and expected.sum() == 0 {
+    expect shares_of(period, shifts, crew) fails NobodyToShare { .. }
   } else {
-    expect split(period, shifts, crew).shares.map(share => share.points.units) == expected
+    expect shares_of(period, shifts, crew).map(share => share.points.units) == expected
   }
 }

@@ -28,8 +28,7 @@ pub fn render(
   if paid_through is some(date) { top.add("Payroll is paid through {date}.\n") }
   var sections: List<Text> = [top]
   for split in payout.splits.sorted_by(split => split.period.span.start) {
-    cards = payout.card_splits.first_where(each => each.period.name == split.period.name)
-    sections.push(period_section(split, cards))
+    sections.push(period_section(split))
   }
 
   sections.push(envelope_section(payout))
@@ -135,26 +134,25 @@ fn section(title: Str, rows: [List<Text>], alignments: [unicode.Align]) -> Text 
   text
 }
 
-// `cards` is the split of the same period's card tips, if it has a card line.
-fn period_section(split: Split, cards: read Split?) -> Text {
+fn period_section(split: Split) -> Text {
   period = split.period
   var rows = List<List<Text>>()
-  for at, share in split.shares {
+  for share in split.shares {
     if share.terms.is_empty() { continue }
     work = share.terms.map(term => term_text(term)).join(" + ")
-    var row: List<Text> = [share.person, work, "{share.points}", "{share.amount}"]
-    if cards is some(card) { row.push("{card.shares[at].amount}") }
+    var row: List<Text> = [share.person, work, "{share.points}", "{share.cash}"]
+    if period.card is not none { row.push("{share.card}") }
     rows.push(row)
   }
 
   points = split.shares.sum(share => share.points)
-  var title = "{period.name}, {span_text(period.span)}: {period.tips} in tips"
+  var title = "{period.name}, {span_text(period.span)}: {period.cash} in tips"
   var heading: List<Text> = ["Name", "Minutes x weight", "Points", "Share"]
-  var total: List<Text> = ["Total", "", "{points}", "{split.shares.sum(share => share.amount)}"]
-  if cards is some(card) {
-    title.add(", {card.period.tips} on cards")
+  var total: List<Text> = ["Total", "", "{points}", "{split.shares.sum(share => share.cash)}"]
+  if period.card is some(card) {
+    title.add(", {card.amount} on cards")
     heading.push("Card")
-    total.push("{card.shares.sum(share => share.amount)}")
+    total.push("{split.shares.sum(share => share.card)}")
   }
 
   rows.sort_by(row => unicode.name_key(row[0]))
