@@ -2,6 +2,7 @@
 import time
 import ./cash { Till, cents_in, values_in }
 import ./earnings { earned_cents, tips_while_working }
+import ./handout { is_in_order }
 import ./money { Amount, Money }
 import ./night { Night, Tender }
 import ./packing { worth_cents }
@@ -33,6 +34,8 @@ pub data Payout {
 pub spec fn has_sharers(night: Night) -> Bool {
   every period in night.periods { can_be_shared(period, night.shifts) }
 }
+
+spec fn due_cents(payee: Payee) -> Int { payee.brought_forward.units + payee.earned.units }
 
 spec fn payee_cents(payee: Payee, tender: Tender) -> Int {
   match tender {
@@ -75,21 +78,17 @@ pub fn settle(
   // much.
   claim if succeeds {
     every payee in result.payees {
-      due = payee.brought_forward.units + payee.earned.units
+      due = due_cents(payee)
       0 <= payee.paid.units <= if due > 0 { due + night.max_over.units } else { 0 }
     }
   }
 
   // Nobody's envelope holds less than that of someone who is due less.
   claim if succeeds {
-    every one in result.payees {
-      every other in result.payees {
-        if one.brought_forward.units + one.earned.units
-            > other.brought_forward.units + other.earned.units {
-          one.paid >= other.paid
-        }
-      }
-    }
+    is_in_order(
+      result.payees.map(payee => due_cents(payee)),
+      result.payees.map(payee => payee.paid.units),
+    )
   }
 
   // Each period is shared fairly among the payees, in cash and on cards.
@@ -135,7 +134,8 @@ pub fn settle(
     card: on_cards[at],
   })
 
-  (till, is_best) = fill_till(night, unpaid.map(payee => payee.due().units), search_steps)
+  dues = unpaid.map(payee => payee.due().units)
+  FilledTill { till, is_best } = fill_till(night, dues, search_steps)
   payees =
     List.filled_by(people.size, at => Payee { ..unpaid[at], paid: cash.total(till.envelopes[at]) })
 
@@ -147,16 +147,16 @@ pub fn settle(
   Payout { date: night.date, splits, payees, till, is_best }
 }
 
-// Returns a till with an envelope for each of `dues`, and whether it's known to be the closest
-// fill.
-fn fill_till(night: Night, dues: [Int], search_steps: Int) -> (Till, Bool) {
-  claim result.0.opening == night.drawer and result.0.envelopes.size == dues.size
-  claim every one, more in dues {
-    every other, less in dues {
-      more <= max(less, 0)
-        or cents_in(result.0.envelopes[one]) >= cents_in(result.0.envelopes[other])
-    }
-  }
+// `is_best` is false if the search stopped before it could rule out a closer fill.
+data FilledTill { till: Till, is_best: Bool }
+
+// Fills an envelope for each of `dues`. The search treats one that's below 0 as 0.
+fn fill_till(night: Night, dues: [Int], search_steps: Int) -> FilledTill {
+  claim result.till.opening == night.drawer
+  claim is_in_order(
+    dues.map(due => max(due, 0)),
+    result.till.envelopes.map(envelope => cents_in(envelope)),
+  )
 
   values = night.drawer.map(stack => stack.value.units)
   found = search.fill(
@@ -176,7 +176,7 @@ fn fill_till(night: Night, dues: [Int], search_steps: Int) -> (Till, Bool) {
     till.fill_envelope(counts)
   }
 
-  (till, found.is_best)
+  FilledTill { till, is_best: found.is_best }
 }
 
 // Those who worked, and then anyone else who is owed money.

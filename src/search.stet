@@ -2,7 +2,8 @@
 import random
 import ./cost { Cost, Target }
 import ./exhaustive
-import ./packing { Packing, worth_cents }
+import ./handout { cents_in_each, dues_of, is_in_order }
+import ./packing { Packing }
 
 // Finding the best packing is NP-hard, so the work is limited. This takes about a second.
 pub const default_steps = 100_000_000
@@ -30,56 +31,18 @@ pub fn target(due: Int, max_over: Int) -> Target {
   Target { due, most: due + min(max_over, due) }
 }
 
-// Each person has an envelope, and it holds no less than that of anyone who is due less.
-pub spec fn is_in_order(values: [Int], envelopes: [List<Int>], targets: [Target]) -> Bool {
-  envelopes.size == targets.size and every one, more in targets {
-    every other, less in targets {
-      more.due <= less.due
-        or worth_cents(values, envelopes[one]) >= worth_cents(values, envelopes[other])
-    }
-  }
-}
-
+// Chooses an envelope for each target, from a drawer that has `counts` of each of `values`. It's
+// the closest fill that about `steps` of work can find, and whoever is due more gets no less.
 pub fn fill(values: [Int], counts: [Int], targets: [Target], steps: Int = default_steps) -> Found {
-  claim is_in_order(values, result.packing.envelopes, targets)
+  claim is_in_order(dues_of(targets), cents_in_each(values, result.packing.envelopes))
 
-  var found = closest(values, counts, targets, steps)
-  found.packing.envelopes = hand_out(values, found.packing.envelopes, targets)
+  var found = find_packing(values, counts, targets, steps)
+  found.packing.envelopes = handout.hand_out(values, found.packing.envelopes, targets)
   found
 }
 
-// Gives the fullest envelope to whoever is due most, and so on down, with the first of those who
-// are due the same going first. That's the closest way to hand out these envelopes. None ends up
-// too full, since someone who is due more may also be paid more.
-fn hand_out(values: [Int], envelopes: [List<Int>], targets: [Target]) -> List<List<Int>> {
-  claim is_in_order(values, result, targets)
-
-  everyone = List.filled_by(targets.size, person => person)
-  in_line = everyone.sorted_by(person => -targets[person].due)
-  fullest_first = in_line.sorted_by(person => -packing.worth(values, envelopes[person]))
-  prove every person in 0..targets.size { in_line.has(person) }
-  prove every person in in_line { in_line.count(each => each == person) == 1 }
-  prove every later in 0..targets.size {
-    every at in 0..later {
-      in_line[at] != in_line[later]
-        and targets[in_line[at]].due >= targets[in_line[later]].due
-        and worth_cents(values, envelopes[fullest_first[at]])
-          >= worth_cents(values, envelopes[fullest_first[later]])
-    }
-  }
-
-  var handed = List.filled(targets.size, List<Int>())
-  for at, person in in_line {
-    invariant handed.size == targets.size
-      and every done in 0..at { handed[in_line[done]] == envelopes[fullest_first[done]] }
-
-    handed[person] = envelopes[fullest_first[at]]
-  }
-
-  handed
-}
-
-fn closest(values: [Int], counts: [Int], targets: [Target], steps: Int) -> Found {
+// If this isn't the best packing, it may give a thinner envelope to someone who is due more.
+fn find_packing(values: [Int], counts: [Int], targets: [Target], steps: Int) -> Found {
   dealt = packing.deal(values, counts, targets.map(each => each.due))
   ideal = cost.lower_bound(values, counts, targets)
   if cost.of(dealt, targets) == ideal { return Found { packing: dealt, is_best: true } }

@@ -62,7 +62,7 @@ test "wherever a search stops, whoever is due more gets no less, and the fill is
     }
   }
 
-  searched = closest(dollars, counts, targets, steps * 100).packing
+  searched = find_packing(dollars, counts, targets, steps * 100).packing
   found_cost =
     checked_cost(dollars, counts, targets, filled) else panic("the packing breaks a rule")
   expect found_cost <= cost.of(searched, targets)
