@@ -35,7 +35,15 @@ pub spec fn has_sharers(night: Night) -> Bool {
   every period in night.periods { can_be_shared(period, night.shifts) }
 }
 
-spec fn due_cents(payee: Payee) -> Int { payee.brought_forward.units + payee.earned.units }
+// Everyone who worked or is owed money is a payee, nobody is one twice, and each starts from their
+// own balance.
+spec fn has_right_payees(payees: [Payee], night: Night, balances: Map<Text, Money>) -> Bool {
+  people = payees.map(payee => payee.person)
+  (every shift in night.shifts { people.has(shift.person) })
+    and (every person, balance in balances { balance <= 0 or people.has(person) })
+    and (every person in people { people.count(each => each == person) == 1 })
+    and (every payee in payees { payee.brought_forward == (balances.get(payee.person) else 0) })
+}
 
 spec fn payee_cents(payee: Payee, tender: Tender) -> Int {
   match tender {
@@ -56,6 +64,25 @@ spec fn earn_their_shares(payees: [Payee], splits: [Split], night: Night, tender
     }
 }
 
+// Each is paid what their envelope holds, and cash paid plus cash retained equals what was counted.
+spec fn is_paid_from_drawer(payees: [Payee], till: Till, night: Night) -> Bool {
+  till.opening == night.drawer
+    and payees.map(payee => payee.paid.units) == till.envelopes.map(envelope => cents_in(envelope))
+    and payees.sum(payee => payee.paid.units) + cents_in(till.retained) == cents_in(night.drawer)
+}
+
+spec fn due_cents(payee: Payee) -> Int { payee.brought_forward.units + payee.earned.units }
+
+// Nobody gets less than someone who is due less. Nobody is asked for cash, is paid when nothing is
+// due, or is paid more than `max_over` too much.
+spec fn are_paid_fairly(payees: [Payee], max_over: Amount) -> Bool {
+  is_in_order(payees.map(payee => due_cents(payee)), payees.map(payee => payee.paid.units))
+    and every payee in payees {
+      due = due_cents(payee)
+      0 <= payee.paid.units <= if due > 0 { due + max_over.units } else { 0 }
+    }
+}
+
 pub fn settle(
   night: Night,
   balances: Map<Text, Money>,
@@ -63,32 +90,8 @@ pub fn settle(
 ) -> Payout {
   // A night is refused only if some tips have nobody to go to, whatever the drawer or the balances.
   claim succeeds == has_sharers(night)
-  claim if succeeds { result.date == night.date }
-
-  // Cash paid plus cash retained equals the cash that was counted.
   claim if succeeds {
-    result.till.opening == night.drawer
-      and result.payees.map(payee => payee.paid.units)
-        == result.till.envelopes.map(envelope => cents_in(envelope))
-      and result.payees.sum(payee => payee.paid.units) + cents_in(result.till.retained)
-        == cents_in(night.drawer)
-  }
-
-  // Nobody is asked for cash, is paid when nothing is due, or is paid more than `max_over` too
-  // much.
-  claim if succeeds {
-    every payee in result.payees {
-      due = due_cents(payee)
-      0 <= payee.paid.units <= if due > 0 { due + night.max_over.units } else { 0 }
-    }
-  }
-
-  // Nobody's envelope holds less than that of someone who is due less.
-  claim if succeeds {
-    is_in_order(
-      result.payees.map(payee => due_cents(payee)),
-      result.payees.map(payee => payee.paid.units),
-    )
+    result.date == night.date and has_right_payees(result.payees, night, balances)
   }
 
   // Each period is shared fairly among the payees, in cash and on cards.
@@ -99,26 +102,8 @@ pub fn settle(
     }
   }
 
-  // Nobody is paid twice.
-  claim if succeeds {
-    people = result.payees.map(payee => payee.person)
-    every person in people { people.count(each => each == person) == 1 }
-  }
-
-  // Everyone who worked or is owed money has an envelope, and starts from their own balance.
-  claim if succeeds {
-    every shift in night.shifts { result.payees.any(payee => payee.person == shift.person) }
-  }
-
-  claim if succeeds {
-    every person, balance in balances {
-      balance <= 0 or result.payees.any(payee => payee.person == person)
-    }
-  }
-
-  claim if succeeds {
-    every payee in result.payees { payee.brought_forward == (balances.get(payee.person) else 0) }
-  }
+  claim if succeeds { is_paid_from_drawer(result.payees, result.till, night) }
+  claim if succeeds { are_paid_fairly(result.payees, night.max_over) }
 
   people = people_to_pay(night, balances)
   splits = shares.split_all(night.periods, night.shifts, people)
