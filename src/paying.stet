@@ -1,9 +1,10 @@
-// Pays a payroll: from its last night's date to a new record in the ledger.
+// Pays a payroll, by drawing up its statement and adding a Payroll to the ledger. It does for a
+// payroll what closing.stet does for a night.
 import time
 import ./ledger { Ledger, Payroll, Short, owed_cents, short_cents, total_cents }
 import ./money { Owed }
-import ./payroll { Row, Statement, own_cents }
 import ./sheet
+import ./statement { Row, Statement, column_cents, draw_up, own_row }
 
 // The person's card tips from the nights that no payroll covers.
 spec fn waiting_cents(book: Ledger, person: Text) -> Int {
@@ -29,23 +30,23 @@ pub fn pay(edit book: Ledger, date: time.Date) {
     book.payrolls.size == count + 1
       and book.payrolls[..count] == (old book).payrolls
       and book.payrolls[count].through == date
-      and book.payrolls[count].statement == statement_lines(payroll.draw_up(old book, date))
+      and book.payrolls[count].statement == statement_lines(draw_up(old book, date))
   }
 
   // No tip is paid twice or lost: my Short comes off my balance, and my Card off what's waiting.
   claim if succeeds {
-    rows = payroll.draw_up(old book, date).rows
+    rows = draw_up(old book, date).rows
     every person: Text {
       balance_cents(book, person)
-        == balance_cents(old book, person) - own_cents(rows, person, row => row.short)
+        == balance_cents(old book, person) - column_cents(rows, person, row => row.short)
     }
   }
 
   claim if succeeds {
-    rows = payroll.draw_up(old book, date).rows
+    rows = draw_up(old book, date).rows
     every person: Text {
       waiting_cents(book, person)
-        == waiting_cents(old book, person) - own_cents(rows, person, row => row.card)
+        == waiting_cents(old book, person) - column_cents(rows, person, row => row.card)
     }
   }
 
@@ -59,7 +60,7 @@ pub fn pay(edit book: Ledger, date: time.Date) {
     }
   }
 
-  statement = payroll.draw_up(book, date)
+  statement = draw_up(book, date)
   spec (start, end) = book.nights_to_pay(date)
   book.record_payroll(Payroll {
     through: date,
@@ -68,12 +69,12 @@ pub fn pay(edit book: Ledger, date: time.Date) {
   })
 
   prove every person: Text {
-    own_cents(statement.rows, person, row => row.short)
+    column_cents(statement.rows, person, row => row.short)
         == max((old book).least_cents(person, end, book.nights.size), 0)
-      and own_cents(statement.rows, person, row => row.card)
+      and column_cents(statement.rows, person, row => row.card)
         == total_cents(book.nights[start..end], person, entry => entry.card)
   } by {
-    payroll.own_row(statement.rows, old book, start, end, person)
+    own_row(statement.rows, old book, start, end, person)
   }
 
   prove every person: Text {
@@ -88,7 +89,7 @@ pub fn pay(edit book: Ledger, date: time.Date) {
   prove every person: Text {
     book.payrolls.sum(each => short_cents(each.shorts, person))
       == (old book).payrolls.sum(each => short_cents(each.shorts, person))
-        + own_cents(statement.rows, person, row => row.short)
+        + column_cents(statement.rows, person, row => row.short)
   }
 }
 
@@ -108,7 +109,7 @@ fn statement_lines(statement: Statement) -> List<Text> {
 
 fn shorts_for(rows: [Row]) -> List<Short> {
   claim every person: Text {
-    short_cents(result, person) == own_cents(rows, person, row => row.short)
+    short_cents(result, person) == column_cents(rows, person, row => row.short)
   }
 
   rows.map(row => Short {

@@ -7,8 +7,8 @@ import ./fields { clock_text }
 import ./money { Money }
 import ./night { Night, Period, Shift, Span }
 import ./payout { Payee, Payout }
-import ./payroll { Row, Statement }
 import ./shares { Split, Term }
+import ./statement { Row, Statement }
 
 // A longer gap since the last night is pointed out, since it may be a mistyped date.
 const usual_gap_days = 14

@@ -1,4 +1,5 @@
-// Works out a payroll: the card tips of some closed nights, and the cash that's still short.
+// Works out a payroll's statement: the card tips of some closed nights, and the cash that's still
+// short. It changes nothing, since paying.stet does the recording.
 import time
 import ./ledger { Ledger, owed_cents, total_cents }
 import ./money { Money }
@@ -12,7 +13,7 @@ fn Row.is_listed(self) -> Bool { @cash != 0 or @handed != 0 or @short != 0 or @c
 
 pub data Statement { first: time.Date, last: time.Date, rows: List<Row> }
 
-spec fn is_right(row: Row, book: Ledger, start: Int, end: Int) -> Bool {
+spec fn is_right_row(row: Row, book: Ledger, start: Int, end: Int) -> Bool {
   nights = book.nights[start..end]
   row.brought.units == owed_cents(book.nights[..start], book.payrolls, row.person)
     and row.cash.units == total_cents(nights, row.person, entry => entry.earned)
@@ -31,7 +32,7 @@ spec fn has_nothing(person: Text, book: Ledger, start: Int, end: Int) -> Bool {
 }
 
 // The amount in one column of the person's row, which is 0 if they aren't listed.
-pub spec fn own_cents(rows: [Row], person: Text, column: fn(Row) -> Money) -> Int {
+pub spec fn column_cents(rows: [Row], person: Text, column: fn(Row) -> Money) -> Int {
   rows.sum(row => if row.person == person { column(row).units } else { 0 })
 }
 
@@ -42,7 +43,7 @@ pub fn draw_up(book: Ledger, date: time.Date) -> Statement {
     (start, end) = book.nights_to_pay(date)
     result.first == book.nights[start].date
       and result.last == date
-      and every row in result.rows { is_right(row, book, start, end) }
+      and every row in result.rows { is_right_row(row, book, start, end) }
   }
 
   // Everyone who has an amount is listed, just once, and nobody else is.
@@ -60,7 +61,7 @@ pub fn draw_up(book: Ledger, date: time.Date) -> Statement {
 
 fn list_rows(book: Ledger, start: Int, end: Int) -> List<Row> {
   require 0 <= start <= end <= book.nights.size
-  claim every row in result { is_right(row, book, start, end) }
+  claim every row in result { is_right_row(row, book, start, end) }
   claim every person: Text {
     result.count(row => row.person == person)
       == if has_nothing(person, book, start, end) { 0 } else { 1 }
@@ -76,7 +77,7 @@ fn list_rows(book: Ledger, start: Int, end: Int) -> List<Row> {
   least = book.least_balances(end)
   var rows = List<Row>()
   for person, balance in least {
-    invariant every row in rows { is_right(row, book, start, end) }
+    invariant every row in rows { is_right_row(row, book, start, end) }
     invariant every other: Text {
       rows.count(row => row.person == other)
         == if least.has(other)
@@ -97,7 +98,7 @@ fn list_rows(book: Ledger, start: Int, end: Int) -> List<Row> {
       card: card.get(person) else 0,
     }
 
-    prove is_right(row, book, start, end)
+    prove is_right_row(row, book, start, end)
     prove row.is_listed() == not has_nothing(person, book, start, end)
     if row.is_listed() { rows.push(row) }
   }
@@ -117,11 +118,11 @@ proof fn stranger_has_nothing(person: Text, book: Ledger, start: Int, end: Int) 
 
 pub proof fn own_row(rows: [Row], book: Ledger, start: Int, end: Int, person: Text) {
   require 0 <= start <= end <= book.nights.size
-  require every row in rows { is_right(row, book, start, end) }
+  require every row in rows { is_right_row(row, book, start, end) }
   require rows.count(row => row.person == person)
     == if has_nothing(person, book, start, end) { 0 } else { 1 }
-  claim own_cents(rows, person, row => row.short)
+  claim column_cents(rows, person, row => row.short)
     == max(book.least_cents(person, end, book.nights.size), 0)
-  claim own_cents(rows, person, row => row.card)
+  claim column_cents(rows, person, row => row.card)
     == total_cents(book.nights[start..end], person, entry => entry.card)
 }
