@@ -1,6 +1,6 @@
 // Closes a night: from the text of its file to a new page in the ledger.
 import time
-import ./ledger { ClosedNight, Entry, Ledger, Payroll, owed_cents, unpaid_cents }
+import ./ledger { ClosedNight, Entry, Ledger, Payroll }
 import ./money { Amount, Money }
 import ./night { Night }
 import ./night_file
@@ -8,10 +8,11 @@ import ./payout { Payee, Payout, has_sharers }
 import ./search
 import ./shares
 import ./sheet
+import ./tally { owed_cents, unpaid_cents }
 
 pub fn close(edit book: Ledger, night_text: Str, search_steps: Int = search.default_steps) {
   // A night that can be read is accepted if it's the latest and its tips have someone to go to.
-  claim if night_file.parse(night_text, (old book).balances().keys()) returns night {
+  claim if night_file.parse(night_text, tally.balances(old book).keys()) returns night {
     succeeds
       == ((every closed in (old book).nights { closed.date < night.date }) and has_sharers(night))
   }
@@ -26,8 +27,8 @@ pub fn close(edit book: Ledger, night_text: Str, search_steps: Int = search.defa
 
   // The new night has the date, the amounts and the sheet of one payout, which is this text's.
   claim if succeeds {
-    night = night_file.parse(night_text, (old book).balances().keys())
-    settled = payout.settle(night, (old book).balances(), search_steps)
+    night = night_file.parse(night_text, tally.balances(old book).keys())
+    settled = payout.settle(night, tally.balances(old book), search_steps)
     closed = book.nights[book.nights.size - 1]
     closed.date == night.date
       and are_recorded(settled.payees, closed.entries)
@@ -35,7 +36,7 @@ pub fn close(edit book: Ledger, night_text: Str, search_steps: Int = search.defa
         night,
         settled,
         (old book).last_date(),
-        (old book).balances(),
+        tally.balances(old book),
         (old book).paid_through(),
       )
       and is_carried_forward(settled.payees, (old book).nights, book.nights, book.payrolls)
@@ -43,10 +44,10 @@ pub fn close(edit book: Ledger, night_text: Str, search_steps: Int = search.defa
 
   // What I carry tonight is what I bring to the next night, whatever that night holds.
   claim if succeeds {
-    night = night_file.parse(night_text, (old book).balances().keys())
-    tonight = payout.settle(night, (old book).balances(), search_steps)
+    night = night_file.parse(night_text, tally.balances(old book).keys())
+    tonight = payout.settle(night, tally.balances(old book), search_steps)
     every next_night: Night {
-      if book.balances() returns carried and payout.settle(next_night, carried) returns next {
+      if tally.balances(book) returns carried and payout.settle(next_night, carried) returns next {
         every payee in tonight.payees {
           every later in next.payees {
             if later.person == payee.person { later.brought_forward == payee.carried() }
@@ -56,7 +57,7 @@ pub fn close(edit book: Ledger, night_text: Str, search_steps: Int = search.defa
     }
   }
 
-  balances = book.balances()
+  balances = tally.balances(book)
   night = night_file.parse(night_text, balances.keys())
   book.check_is_next(night.date)
   settled = payout.settle(night, balances, search_steps)

@@ -412,7 +412,7 @@ fn audit_sheet(lines: [Text], entered: Entered, edit memory: Memory) -> Ending {
 fn audit_balances(book: Ledger, memory: Memory) {
   date = book.last_date() else return
   var reader = Reader {
-    lines: sheet.render_balances(date, book.balances()).lines().map(line => Text(line)),
+    lines: sheet.render_balances(date, tally.balances(book)).lines().map(line => Text(line)),
   }
 
   expect reader.next() == "Balances after {date_text(memory.last_day else 0)}"

@@ -1,8 +1,8 @@
 // The record of the nights that have been closed, and of the payrolls. Balances aren't stored.
-// They're added up from those, so the two can't disagree.
+// tally.stet adds them up from those, so the two can't disagree.
 import json { Json }
 import time
-import ./money { Amount, Money, Owed }
+import ./money { Amount, Owed }
 
 // `earned` and `paid` are cash, and `card` is the person's share of the card tips.
 pub data Entry { person: Text, earned: Amount, paid: Amount, card: Amount = 0 }
@@ -141,158 +141,4 @@ pub fn Ledger.unpay(edit self, date: time.Date) -> Bool {
   if @paid_through() != date { return false }
   _ = @payrolls.pop()
   true
-}
-
-pub spec fn unpaid_cents(entries: [Entry], person: Text) -> Int {
-  entries.sum(entry => if entry.person == person {
-    entry.earned.units - entry.paid.units
-  } else {
-    0
-  })
-}
-
-pub spec fn short_cents(shorts: [Short], person: Text) -> Int {
-  shorts.sum(short => if short.person == person { short.amount.units } else { 0 })
-}
-
-// All the cash that the person has earned, less all that they've been handed or payroll made up.
-pub spec fn owed_cents(nights: [ClosedNight], payrolls: [Payroll], person: Text) -> Int {
-  nights.sum(night => unpaid_cents(night.entries, person))
-    - payrolls.sum(payroll => short_cents(payroll.shorts, person))
-}
-
-pub spec fn total_cents(nights: [ClosedNight], person: Text, amount: fn(Entry) -> Amount) -> Int {
-  nights.sum(night => night.entries.sum(entry => if entry.person == person {
-    amount(entry).units
-  } else {
-    0
-  }))
-}
-
-pub spec fn is_in_ledger(nights: [ClosedNight], payrolls: [Payroll], person: Text) -> Bool {
-  nights.any(night => night.entries.any(entry => entry.person == person))
-    or payrolls.any(payroll => payroll.shorts.any(short => short.person == person))
-}
-
-// Returns a balance for everyone in the ledger, even if it's 0.
-pub fn Ledger.balances(self) -> Map<Text, Money> {
-  claim every person: Text {
-    (result.get(person) else 0).units == owed_cents(@nights, @payrolls, person)
-  }
-
-  claim every person: Text {
-    result.has(person) == is_in_ledger(@nights, @payrolls, person)
-  }
-
-  @balances_after(@nights.size)
-}
-
-// Returns the balances after the first `count` nights, with every payroll's Short taken off,
-// whenever that was recorded.
-pub fn Ledger.balances_after(self, count: Int) -> Map<Text, Money> {
-  require 0 <= count <= @nights.size
-  claim every person: Text {
-    (result.get(person) else 0).units == owed_cents(@nights[..count], @payrolls, person)
-  }
-
-  claim every person: Text {
-    result.has(person) == is_in_ledger(@nights[..count], @payrolls, person)
-  }
-
-  var balances = Map<Text, Money>()
-  for night in @nights[..count] { add_entries(edit balances, night.entries) }
-  for payroll in @payrolls { take_off(edit balances, payroll.shorts) }
-  balances
-}
-
-// The least of the person's balances after the first `from` nights, and so on up to the first `to`.
-pub spec fn Ledger.least_cents(self, person: Text, from: Int, to: Int) -> Int {
-  require 0 <= from <= to <= @nights.size
-  claim every count in from..=to { result <= owed_cents(@nights[..count], @payrolls, person) }
-
-  latest = owed_cents(@nights[..to], @payrolls, person)
-  if to == from { latest } else { min(@least_cents(person, from, to - 1), latest) }
-}
-
-// Returns the least of each person's balances after the first `count` nights and each later one.
-pub fn Ledger.least_balances(self, count: Int) -> Map<Text, Money> {
-  require 0 <= count <= @nights.size
-  claim every person: Text {
-    (result.get(person) else 0).units == @least_cents(person, count, @nights.size)
-  }
-
-  claim every person: Text {
-    result.has(person) == is_in_ledger(@nights, @payrolls, person)
-  }
-
-  var balances = @balances_after(count), least = copy balances
-  for at in count..@nights.size {
-    invariant every person: Text {
-      (balances.get(person) else 0).units == owed_cents(@nights[..at], @payrolls, person)
-        and (least.get(person) else 0).units == @least_cents(person, count, at)
-    }
-
-    invariant every person: Text {
-      balances.has(person) == is_in_ledger(@nights[..at], @payrolls, person)
-        and least.has(person) == balances.has(person)
-    }
-
-    add_entries(edit balances, @nights[at].entries)
-    least = lower_of(least, balances)
-  }
-
-  least
-}
-
-fn lower_of(least: Map<Text, Money>, balances: Map<Text, Money>) -> Map<Text, Money> {
-  claim every person: Text { result.has(person) == balances.has(person) }
-  claim every person, low in result { low == min(least.get(person) else 0, balances[person]) }
-
-  var lower = copy balances
-  for person, edit low in lower { low = min(least.get(person) else 0, low) }
-  lower
-}
-
-// Adds up one amount of the nights' entries, for each person.
-pub fn totals(nights: [ClosedNight], amount: pure fn(Entry) -> Amount) -> Map<Text, Money> {
-  claim every person: Text {
-    (result.get(person) else 0).units == total_cents(nights, person, amount)
-  }
-
-  var sums = Map<Text, Money>()
-  for night in nights {
-    for entry in night.entries { sums.get_or_insert(entry.person, 0) += amount(entry) }
-  }
-
-  sums
-}
-
-fn add_entries(edit balances: Map<Text, Money>, entries: [Entry]) {
-  claim every person: Text {
-    (balances.get(person) else 0).units
-      == ((old balances).get(person) else 0).units + unpaid_cents(entries, person)
-  }
-
-  claim every person: Text {
-    balances.has(person)
-      == ((old balances).has(person) or entries.any(entry => entry.person == person))
-  }
-
-  for entry in entries {
-    balances.get_or_insert(entry.person, 0) += entry.earned - entry.paid
-  }
-}
-
-fn take_off(edit balances: Map<Text, Money>, shorts: [Short]) {
-  claim every person: Text {
-    (balances.get(person) else 0).units
-      == ((old balances).get(person) else 0).units - short_cents(shorts, person)
-  }
-
-  claim every person: Text {
-    balances.has(person)
-      == ((old balances).has(person) or shorts.any(short => short.person == person))
-  }
-
-  for short in shorts { balances.get_or_insert(short.person, 0) -= short.amount }
 }

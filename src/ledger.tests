@@ -1,15 +1,7 @@
 import ./helpers { january }
 
-fn night(day: Int, entries: [Entry] = []) -> ClosedNight {
+pub fn night(day: Int, entries: [Entry] = []) -> ClosedNight {
   ClosedNight { date: january(day), entries, sheet: [] }
-}
-
-test "balances add up over the nights, including those that someone was off" {
-  var ledger = Ledger()
-  ledger.record(night(8, [Entry { person: "Ana", earned: 10.40, paid: 10 }]))
-  ledger.record(night(9, [Entry { person: "Ben", earned: 4.75, paid: 5 }]))
-  ledger.record(night(11, [Entry { person: "Ana", earned: 7.30, paid: 8 }]))
-  expect ledger.balances().map((person, owed) => "{person} {owed}") == ["Ana -0.30", "Ben -0.25"]
 }
 
 test "a night can't be recorded twice, or before a later one" {

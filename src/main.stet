@@ -10,6 +10,7 @@ import ./night_file
 import ./paying
 import ./shares
 import ./sheet
+import ./tally
 
 const example: [u8] = embed "example.txt"
 const plan_ending = "\nThis is only a plan. Nothing has been recorded.\n"
@@ -102,7 +103,7 @@ fn show(path: Path, wanted: time.Date?) -> Text {
 fn list_balances(path: Path) -> Text {
   book = read_ledger(path)
   date = book.last_date() else fail nothing_closed(path)
-  sheet.render_balances(date, book.balances())
+  sheet.render_balances(date, tally.balances(book))
 }
 
 // The date has to be given, so that running the command twice doesn't remove two nights.

@@ -1,10 +1,11 @@
 // Pays a payroll, by drawing up its statement and adding a Payroll to the ledger. It does for a
 // payroll what closing.stet does for a night.
 import time
-import ./ledger { Ledger, Payroll, Short, owed_cents, short_cents, total_cents }
+import ./ledger { Ledger, Payroll, Short }
 import ./money { Owed }
 import ./sheet
 import ./statement { Row, Statement, column_cents, draw_up, own_row }
+import ./tally { least_cents, owed_cents, short_cents, total_cents }
 
 // The person's card tips from the nights that no payroll covers.
 spec fn waiting_cents(book: Ledger, person: Text) -> Int {
@@ -70,7 +71,7 @@ pub fn pay(edit book: Ledger, date: time.Date) {
 
   prove every person: Text {
     column_cents(statement.rows, person, row => row.short)
-        == max((old book).least_cents(person, end, book.nights.size), 0)
+        == max(least_cents(old book, person, end, book.nights.size), 0)
       and column_cents(statement.rows, person, row => row.card)
         == total_cents(book.nights[start..end], person, entry => entry.card)
   } by {

@@ -111,12 +111,12 @@ fn pay_day(edit book: Ledger, edit model: Model, day: Int) {
   } else if day <= model.paid_day() {
     expect pay(edit book, january(day)) fails ledger.Covered {}
   } else {
-    before = book.balances()
+    before = tally.balances(book)
     pay(edit book, january(day))
     model.payrolls.push(model.payroll(day))
 
     // Payroll never puts me over, or further over.
-    for person, balance in book.balances() { expect balance >= min(before[person], 0) }
+    for person, balance in tally.balances(book) { expect balance >= min(before[person], 0) }
   }
 }
 
@@ -141,7 +141,7 @@ fn compare(book: Ledger, model: Model) {
   expect book.payrolls.map(payroll => payroll.statement.map(line => cells(line).join(" ")))
     == model.payrolls.map(payroll => payroll.printed)
 
-  balances = book.balances()
+  balances = tally.balances(book)
   for person, name in names {
     balance = (balances.get(name) else 0).units
     expect balance == model.balance(person, model.last_day())

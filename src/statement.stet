@@ -1,8 +1,9 @@
 // Works out a payroll's statement: the card tips of some closed nights, and the cash that's still
 // short. It changes nothing, since paying.stet does the recording.
 import time
-import ./ledger { Ledger, owed_cents, total_cents }
+import ./ledger { Ledger }
 import ./money { Money }
+import ./tally { least_cents, owed_cents, total_cents }
 
 // One person's line of a statement. README.md says what each column means.
 pub data Row { person: Text, brought: Money, cash: Money, handed: Money, short: Money, card: Money }
@@ -19,7 +20,7 @@ spec fn is_right_row(row: Row, book: Ledger, start: Int, end: Int) -> Bool {
     and row.cash.units == total_cents(nights, row.person, entry => entry.earned)
     and row.handed.units == total_cents(nights, row.person, entry => entry.paid)
     and row.card.units == total_cents(nights, row.person, entry => entry.card)
-    and row.short.units == max(book.least_cents(row.person, end, book.nights.size), 0)
+    and row.short.units == max(least_cents(book, row.person, end, book.nights.size), 0)
 }
 
 // The person has 0 in every column besides Brought.
@@ -28,7 +29,7 @@ spec fn has_nothing(person: Text, book: Ledger, start: Int, end: Int) -> Bool {
   total_cents(nights, person, entry => entry.earned) == 0
     and total_cents(nights, person, entry => entry.paid) == 0
     and total_cents(nights, person, entry => entry.card) == 0
-    and book.least_cents(person, end, book.nights.size) <= 0
+    and least_cents(book, person, end, book.nights.size) <= 0
 }
 
 // The amount in one column of the person's row, which is 0 if they aren't listed.
@@ -68,13 +69,13 @@ fn list_rows(book: Ledger, start: Int, end: Int) -> List<Row> {
   }
 
   nights = book.nights[start..end]
-  brought = book.balances_after(start)
-  cash = ledger.totals(nights, entry => entry.earned)
-  handed = ledger.totals(nights, entry => entry.paid)
-  card = ledger.totals(nights, entry => entry.card)
+  brought = tally.balances_after(book, start)
+  cash = tally.totals(nights, entry => entry.earned)
+  handed = tally.totals(nights, entry => entry.paid)
+  card = tally.totals(nights, entry => entry.card)
 
   // A later envelope may have paid some of what was short, and payroll mustn't pay that again.
-  least = book.least_balances(end)
+  least = tally.least_balances(book, end)
   var rows = List<Row>()
   for person, balance in least {
     invariant every row in rows { is_right_row(row, book, start, end) }
@@ -112,7 +113,7 @@ fn list_rows(book: Ledger, start: Int, end: Int) -> List<Row> {
 
 proof fn stranger_has_nothing(person: Text, book: Ledger, start: Int, end: Int) {
   require 0 <= start <= end <= book.nights.size
-  require not ledger.is_in_ledger(book.nights, book.payrolls, person)
+  require not tally.is_in_ledger(book.nights, book.payrolls, person)
   claim has_nothing(person, book, start, end)
 }
 
@@ -122,7 +123,7 @@ pub proof fn own_row(rows: [Row], book: Ledger, start: Int, end: Int, person: Te
   require rows.count(row => row.person == person)
     == if has_nothing(person, book, start, end) { 0 } else { 1 }
   claim column_cents(rows, person, row => row.short)
-    == max(book.least_cents(person, end, book.nights.size), 0)
+    == max(least_cents(book, person, end, book.nights.size), 0)
   claim column_cents(rows, person, row => row.card)
     == total_cents(book.nights[start..end], person, entry => entry.card)
 }
