@@ -36,11 +36,14 @@ pub Ledger is Json { is_saved = true }
 // A night has to be later than the last one that was closed.
 pub data NotLater { last: time.Date }
 
-// A payroll has to end on a closed night.
-pub data NotClosed {}
+// A payroll has to end on a closed night, which no other payroll covers.
+pub type PayRefusal = not_closed | covered
 
-// A night that a payroll covers can't be paid again, or undone.
-pub data Covered {}
+// Only the last night can be undone, and not once a payroll covers it.
+pub type UndoRefusal = no_nights | covered | not_last(last: time.Date)
+
+// Only the latest payroll can be removed.
+pub type UnpayRefusal = no_payrolls | not_latest(latest: time.Date)
 
 pub fn Ledger.new() -> Ledger { Ledger { nights: [] } }
 
@@ -72,22 +75,26 @@ pub fn Ledger.record(edit self, take night: ClosedNight) {
   @nights.push(night)
 }
 
-// Removes the last night, and returns false if that isn't the one named. Later nights were paid
-// from an earlier one's balances, so only the last can go.
-pub fn Ledger.undo(edit self, date: time.Date) -> Bool {
-  claim fails == ((old self).is_closed(date) and (old self).is_covered(date))
+// Removes the last night, which has to be the one named. Later nights were paid from an earlier
+// one's balances, so only the last can go.
+pub fn Ledger.undo(edit self, date: time.Date) {
+  claim succeeds
+    == ((old @nights).last() is some(last)
+      and last.date == date
+      and not (old self).is_covered(date))
+  claim (fails UndoRefusal.covered) == ((old self).is_closed(date) and (old self).is_covered(date))
+  claim @nights == if succeeds { (old @nights)[..(old @nights).size - 1] } else { old @nights }
   claim @payrolls == old @payrolls
-  claim if succeeds {
-    result == ((old @nights).last() is some(last) and last.date == date)
-  }
 
-  claim @nights
-    == if succeeds and result { (old @nights)[..(old @nights).size - 1] } else { old @nights }
-
-  if @is_closed(date) and @is_covered(date) { fail Covered {} }
-  if @last_date() != date { return false }
+  last = @last_date() else fail UndoRefusal.no_nights
+  if @is_closed(date) and @is_covered(date) { fail UndoRefusal.covered }
+  if date != last { fail UndoRefusal.not_last(last) }
   _ = @nights.pop()
-  true
+}
+
+fn Ledger.check_can_pay(self, date: time.Date) {
+  if not @is_closed(date) { fail PayRefusal.not_closed }
+  if @is_covered(date) { fail PayRefusal.covered }
 }
 
 // Returns where the nights of a payroll through `date` start and end.
@@ -102,8 +109,8 @@ pub fn Ledger.nights_to_pay(self, date: time.Date) -> (Int, Int) {
       }
   }
 
-  last = @nights.find_where(night => night.date == date) else fail NotClosed {}
-  if @is_covered(date) { fail Covered {} }
+  @check_can_pay(date)
+  last = @nights.find_where(night => night.date == date) else panic("that night is closed")
   first =
     @nights.find_where(night => not @is_covered(night.date)) else panic("the last isn't covered")
   proof @in_order(first)
@@ -126,19 +133,19 @@ pub fn Ledger.record_payroll(edit self, take payroll: Payroll) {
   claim @payrolls == if succeeds { old @payrolls + [old payroll] } else { old @payrolls }
   claim @nights == old @nights
 
-  _ = @nights_to_pay(payroll.through)
+  @check_can_pay(payroll.through)
   @payrolls.push(payroll)
 }
 
-// Removes the latest payroll, and returns false if that doesn't end on `date`. Later payrolls were
-// worked out from an earlier one's Shorts, so only the latest can go.
-pub fn Ledger.unpay(edit self, date: time.Date) -> Bool {
-  claim result == ((old @payrolls).last() is some(last) and last.through == date)
+// Removes the latest payroll, which has to end on `date`. Later payrolls were worked out from an
+// earlier one's Shorts, so only the latest can go.
+pub fn Ledger.unpay(edit self, date: time.Date) {
+  claim succeeds == ((old @payrolls).last() is some(last) and last.through == date)
   claim @payrolls
-    == if result { (old @payrolls)[..(old @payrolls).size - 1] } else { old @payrolls }
+    == if succeeds { (old @payrolls)[..(old @payrolls).size - 1] } else { old @payrolls }
   claim @nights == old @nights
 
-  if @paid_through() != date { return false }
+  latest = @paid_through() else fail UnpayRefusal.no_payrolls
+  if date != latest { fail UnpayRefusal.not_latest(latest) }
   _ = @payrolls.pop()
-  true
 }

@@ -109,13 +109,12 @@ fn list_balances(path: Path) -> Text {
 // The date has to be given, so that running the command twice doesn't remove two nights.
 fn undo(path: Path, date: time.Date) -> Text {
   _ = change_ledger(path, (edit book) => {
-    last = book.last_date() else fail nothing_closed(path)
-    is_removed = book.undo(date) catch _ {
-      fail Failure.refused("a payroll covers {date}, so it can't be undone")
-    }
-
-    if not is_removed {
-      fail Failure.refused("only the last night, {last}, can be undone")
+    book.undo(date) catch e {
+      fail match e {
+        :no_nights => nothing_closed(path)
+        :covered => Failure.refused("a payroll covers {date}, so it can't be undone")
+        :not_last(last) => Failure.refused("only the last night, {last}, can be undone")
+      }
     }
   })
 
@@ -125,8 +124,8 @@ fn undo(path: Path, date: time.Date) -> Text {
 fn pay_through(edit book: Ledger, date: time.Date) {
   paying.pay(edit book, date) catch e {
     fail Failure.refused(match e {
-      ledger.NotClosed(_) => "{date} isn't a closed night"
-      ledger.Covered(_) => "a payroll already covers {date}"
+      :not_closed => "{date} isn't a closed night"
+      :covered => "a payroll already covers {date}"
     })
   }
 }
@@ -147,9 +146,11 @@ fn show_payroll(path: Path, date: time.Date) -> Text {
 
 fn unpay(path: Path, date: time.Date) -> Text {
   _ = change_ledger(path, (edit book) => {
-    last = book.paid_through() else fail Failure.refused("no payroll is recorded in {path}")
-    if not book.unpay(date) {
-      fail Failure.refused("only the latest payroll, through {last}, can be removed")
+    book.unpay(date) catch e {
+      fail Failure.refused(match e {
+        :no_payrolls => "no payroll is recorded in {path}"
+        :not_latest(latest) => "only the latest payroll, through {latest}, can be removed"
+      })
     }
   })
 

@@ -107,9 +107,9 @@ fn close_night(edit book: Ledger, edit model: Model, edit rng: random.Rng) {
 
 fn pay_day(edit book: Ledger, edit model: Model, day: Int) {
   if not model.is_closed(day) {
-    expect pay(edit book, january(day)) fails ledger.NotClosed {}
+    expect pay(edit book, january(day)) fails :not_closed
   } else if day <= model.paid_day() {
-    expect pay(edit book, january(day)) fails ledger.Covered {}
+    expect pay(edit book, january(day)) fails :covered
   } else {
     before = tally.balances(book)
     pay(edit book, january(day))
@@ -121,19 +121,27 @@ fn pay_day(edit book: Ledger, edit model: Model, day: Int) {
 }
 
 fn undo_day(edit book: Ledger, edit model: Model, day: Int) {
-  if model.is_closed(day) and day <= model.paid_day() {
-    expect book.undo(january(day)) fails ledger.Covered {}
+  if model.nights.is_empty() {
+    expect book.undo(january(day)) fails :no_nights
+  } else if model.is_closed(day) and day <= model.paid_day() {
+    expect book.undo(january(day)) fails :covered
+  } else if day != model.last_day() {
+    expect book.undo(january(day)) fails ledger.UndoRefusal.not_last(january(model.last_day()))
   } else {
-    is_last = day == model.last_day()
-    expect book.undo(january(day)) == is_last
-    if is_last { _ = model.nights.pop() }
+    book.undo(january(day))
+    _ = model.nights.pop()
   }
 }
 
 fn unpay_day(edit book: Ledger, edit model: Model, day: Int) {
-  is_latest = day == model.paid_day()
-  expect book.unpay(january(day)) == is_latest
-  if is_latest { _ = model.payrolls.pop() }
+  if model.payrolls.is_empty() {
+    expect book.unpay(january(day)) fails :no_payrolls
+  } else if day != model.paid_day() {
+    expect book.unpay(january(day)) fails ledger.UnpayRefusal.not_latest(january(model.paid_day()))
+  } else {
+    book.unpay(january(day))
+    _ = model.payrolls.pop()
+  }
 }
 
 fn compare(book: Ledger, model: Model) {
@@ -180,10 +188,10 @@ test "someone who is in none of a payroll's nights is listed if they have a Shor
   closing.close(edit book, "date 2027-01-09\ndrawer 1 x 0")
 
   // The payroll is made again while an envelope has paid 4.00, and then that night is undone.
-  expect book.unpay(january(8))
+  book.unpay(january(8))
   closing.close(edit book, "date 2027-01-10\ndrawer 1 x 4")
   pay(edit book, january(8))
-  expect book.undo(january(10))
+  book.undo(january(10))
 
   pay(edit book, january(9))
   expect cells(book.payrolls[1].statement[2]).join(" ") == "Ana 4.00 0.00 0.00 4.00 0.00 4.00"
