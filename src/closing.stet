@@ -1,10 +1,9 @@
 // Closes a night: from the text of its file to a new page in the ledger.
-import time
 import ./ledger { ClosedNight, Entry, Ledger, Payroll }
-import ./money { Amount, Money }
+import ./money { Amount }
 import ./night { Night }
 import ./night_file
-import ./payout { Payee, Payout, has_sharers }
+import ./payout { Payee, has_sharers }
 import ./search
 import ./shares
 import ./sheet
@@ -32,7 +31,7 @@ pub fn close(edit book: Ledger, night_text: Str, search_steps: Int = search.defa
     closed = book.nights[book.nights.size - 1]
     closed.date == night.date
       and are_recorded(settled.payees, closed.entries)
-      and closed.sheet == sheet_lines(
+      and closed.sheet == sheet.render(
         night,
         settled,
         (old book).last_date(),
@@ -64,7 +63,7 @@ pub fn close(edit book: Ledger, night_text: Str, search_steps: Int = search.defa
   book.record(ClosedNight {
     date: night.date,
     entries: settled.payees.map(payee => entry_for(payee)),
-    sheet: sheet_lines(night, settled, book.last_date(), balances, book.paid_through()),
+    sheet: sheet.render(night, settled, book.last_date(), balances, book.paid_through()),
   })
 
   proof recording_carries_forward(settled.payees, (old book).nights, book.nights, book.payrolls)
@@ -96,16 +95,6 @@ spec fn is_carried_forward(
       payees.any(payee => payee.person == person)
         or owed_cents(after, payrolls, person) == owed_cents(before, payrolls, person)
     })
-}
-
-fn sheet_lines(
-  night: Night,
-  settled: Payout,
-  previous: time.Date?,
-  balances: Map<Text, Money>,
-  paid_through: time.Date?,
-) -> List<Text> {
-  sheet.render(night, settled, previous, balances, paid_through).lines().map(line => Text(line))
 }
 
 fn entry_for(payee: Payee) -> Entry {

@@ -1,9 +1,11 @@
 // Audits the printed sheets of several nights, as one of the staff might. It uses only what was
 // typed and what was printed, reads every line, and allows no difference at all.
 import random
+import ./balances_text
 import ./cost { Target }
 import ./full_size { Drawer }
 import ./helpers { amount, cents, january }
+import ./layout
 
 // In the order that a sheet lists them.
 const names = [
@@ -411,9 +413,7 @@ fn audit_sheet(lines: [Text], entered: Entered, edit memory: Memory) -> Ending {
 
 fn audit_balances(book: Ledger, memory: Memory) {
   date = book.last_date() else return
-  var reader = Reader {
-    lines: sheet.render_balances(date, tally.balances(book)).lines().map(line => Text(line)),
-  }
+  var reader = Reader { lines: layout.to_lines(balances_text.render(date, tally.balances(book))) }
 
   expect reader.next() == "Balances after {date_text(memory.last_day else 0)}"
   for person, name in names {

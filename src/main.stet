@@ -4,12 +4,13 @@ import io
 import json
 import system
 import time
+import ./balances_text
 import ./closing
+import ./layout
 import ./ledger { Ledger }
 import ./night_file
 import ./paying
 import ./shares
-import ./sheet
 import ./tally
 
 const example: [u8] = embed "example.txt"
@@ -87,7 +88,7 @@ fn close_night(edit book: Ledger, name: Str, text: Str) {
 }
 
 fn last_sheet(book: Ledger) -> Text {
-  sheet.reprint((book.nights.last() else panic("a night was just closed")).sheet)
+  layout.reprint((book.nights.last() else panic("a night was just closed")).sheet)
 }
 
 fn nothing_closed(path: Path) -> Failure { :refused("no night has been closed in {path}") }
@@ -97,13 +98,13 @@ fn show(path: Path, wanted: time.Date?) -> Text {
   date = wanted else book.last_date() else fail nothing_closed(path)
   night = book.nights.first_where(night => night.date == date)
     else fail Failure.refused("{date} isn't in {path}")
-  sheet.reprint(night.sheet)
+  layout.reprint(night.sheet)
 }
 
 fn list_balances(path: Path) -> Text {
   book = read_ledger(path)
   date = book.last_date() else fail nothing_closed(path)
-  sheet.render_balances(date, tally.balances(book))
+  balances_text.render(date, tally.balances(book))
 }
 
 // The date has to be given, so that running the command twice doesn't remove two nights.
@@ -131,13 +132,13 @@ fn pay_through(edit book: Ledger, date: time.Date) {
 }
 
 fn last_statement(book: Ledger) -> Text {
-  sheet.reprint((book.payrolls.last() else panic("a payroll was just recorded")).statement)
+  layout.reprint((book.payrolls.last() else panic("a payroll was just recorded")).statement)
 }
 
 fn show_payroll(path: Path, date: time.Date) -> Text {
   var book = read_ledger(path)
   if book.payrolls.first_where(payroll => payroll.through == date) is some(recorded) {
-    return sheet.reprint(recorded.statement)
+    return layout.reprint(recorded.statement)
   }
 
   pay_through(edit book, date)

@@ -3,8 +3,8 @@
 import time
 import ./ledger { Ledger, Payroll, Short }
 import ./money { Owed }
-import ./sheet
-import ./statement { Row, Statement, column_cents, draw_up, own_row }
+import ./statement { Row, column_cents, draw_up, own_row }
+import ./statement_text
 import ./tally { least_cents, owed_cents, short_cents, total_cents }
 
 // The person's card tips from the nights that no payroll covers.
@@ -31,7 +31,7 @@ pub fn pay(edit book: Ledger, date: time.Date) {
     book.payrolls.size == count + 1
       and book.payrolls[..count] == (old book).payrolls
       and book.payrolls[count].through == date
-      and book.payrolls[count].statement == statement_lines(draw_up(old book, date))
+      and book.payrolls[count].statement == statement_text.render(draw_up(old book, date))
   }
 
   // No tip is paid twice or lost: my Short comes off my balance, and my Card off what's waiting.
@@ -66,7 +66,7 @@ pub fn pay(edit book: Ledger, date: time.Date) {
   book.record_payroll(Payroll {
     through: date,
     shorts: shorts_for(statement.rows),
-    statement: statement_lines(statement),
+    statement: statement_text.render(statement),
   })
 
   prove every person: Text {
@@ -102,10 +102,6 @@ proof fn rest_is_waiting(book: Ledger, covered: Int, person: Text) {
 
   prove book.nights == book.nights[..covered] + book.nights[covered..]
   prove book.nights[..covered].filter(night => not book.is_covered(night.date)) == []
-}
-
-fn statement_lines(statement: Statement) -> List<Text> {
-  sheet.render_statement(statement).lines().map(line => Text(line))
 }
 
 fn shorts_for(rows: [Row]) -> List<Short> {

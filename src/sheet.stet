@@ -1,14 +1,13 @@
 // The sheet that the staff see. It has every number that they need to check it with a calculator.
-import printf
 import time
 import unicode
 import ./cash { Stack, Till }
 import ./fields { clock_text }
+import ./layout { balance_text, section }
 import ./money { Money }
 import ./night { Night, Period, Shift, Span }
 import ./payout { Payee, Payout }
 import ./shares { Split, Term }
-import ./statement { Row, Statement }
 
 // A longer gap since the last night is pointed out, since it may be a mistyped date.
 const usual_gap_days = 14
@@ -23,7 +22,7 @@ pub fn render(
   previous: time.Date?,
   balances: Map<Text, Money>,
   paid_through: time.Date?,
-) -> Text {
+) -> List<Text> {
   var top = "Tips for {payout.date}\n{origin(night, previous, balances)}{hours_warnings(night)}"
   if paid_through is some(date) { top.add("Payroll is paid through {date}.\n") }
   var sections: List<Text> = [top]
@@ -34,45 +33,7 @@ pub fn render(
   sections.push(envelope_section(payout))
   sections.push(drawer_section(payout.till))
   sections.push(verdict(payout, night.max_over))
-  sections.join("\n")
-}
-
-pub fn render_balances(date: time.Date, balances: Map<Text, Money>) -> Text {
-  var rows = List<List<Text>>()
-  for person, balance in balances {
-    if balance != 0 { rows.push([person, balance_text(balance)]) }
-  }
-
-  rows.sort_by(row => unicode.name_key(row[0]))
-  rows.push(["Total", balance_text(balances.values().sum(balance => balance))])
-  section("Balances after {date}", rows, [:left, :right])
-}
-
-pub fn render_statement(statement: Statement) -> Text {
-  people = statement.rows.sorted_by(row => unicode.name_key(row.person))
-  var rows = people.map(row => statement_row(row))
-  rows.insert(0, ["Name", "Brought", "Cash", "Handed", "Short", "Card", "Pay"])
-  rows.push(statement_row(Row {
-    person: "Total",
-    brought: people.sum(row => row.brought),
-    cash: people.sum(row => row.cash),
-    handed: people.sum(row => row.handed),
-    short: people.sum(row => row.short),
-    card: people.sum(row => row.card),
-  }))
-
-  alignments: List<unicode.Align> = [:left, :right, :right, :right, :right, :right, :right]
-  section("Payroll for {statement.first} to {statement.last}", rows, alignments)
-}
-
-fn statement_row(row: Row) -> List<Text> {
-  amounts = [row.brought, row.cash, row.handed, row.short, row.card, row.pay()]
-  [row.person] + amounts.map(amount => "{amount}")
-}
-
-// The lines may come from a ledger that someone has edited.
-pub fn reprint(lines: [Text]) -> Text {
-  lines.map(line => printf.replace_control_chars(line) + "\n").join("")
+  layout.to_lines(sections.join("\n"))
 }
 
 // Shows at a glance if the wrong ledger is in use, a night was never closed, or a date or a name is
@@ -128,12 +89,6 @@ fn doubt_about(shift: Shift, periods: [Period]) -> Text? {
 
 fn span_text(span: Span) -> Text { "{clock_text(span.start)}-{clock_text(span.end)}" }
 
-fn section(title: Str, rows: [List<Text>], alignments: [unicode.Align]) -> Text {
-  var text = "{title}\n"
-  for line in unicode.format_table(rows, alignments).lines() { text.add("  {line}\n") }
-  text
-}
-
 fn period_section(split: Split) -> Text {
   period = split.period
   var rows = List<List<Text>>()
@@ -165,10 +120,6 @@ fn period_section(split: Split) -> Text {
 fn term_text(term: Term) -> Text {
   weight = term.role.weight.text().without_trailing_zeros()
   "{term.minutes} x {weight} {term.role.name}{if term.is_added { " (added)" } else { "" }}"
-}
-
-fn balance_text(balance: Money) -> Text {
-  if balance > 0 { "{balance} short" } else if balance < 0 { "{-balance} over" } else { "even" }
 }
 
 fn value_text(value: Money) -> Text { Text(value.text().trim_suffix(".00")) }
