@@ -31,13 +31,7 @@ pub fn close(edit book: Ledger, night_text: Str, search_steps: Int = search.defa
     closed = book.nights[book.nights.size - 1]
     closed.date == night.date
       and are_recorded(settled.payees, closed.entries)
-      and closed.sheet == sheet.render(
-        night,
-        settled,
-        (old book).last_date(),
-        tally.balances(old book),
-        (old book).paid_through(),
-      )
+      and closed.sheet == sheet.render(night, settled, tally.standing(old book))
       and is_carried_forward(settled.payees, (old book).nights, book.nights, book.payrolls)
   }
 
@@ -56,14 +50,14 @@ pub fn close(edit book: Ledger, night_text: Str, search_steps: Int = search.defa
     }
   }
 
-  balances = tally.balances(book)
-  night = night_file.parse(night_text, balances.keys())
+  before = tally.standing(book)
+  night = night_file.parse(night_text, before.balances.keys())
   book.check_is_next(night.date)
-  settled = payout.settle(night, balances, search_steps)
+  settled = payout.settle(night, before.balances, search_steps)
   book.record(ClosedNight {
     date: night.date,
     entries: settled.payees.map(payee => entry_for(payee)),
-    sheet: sheet.render(night, settled, book.last_date(), balances, book.paid_through()),
+    sheet: sheet.render(night, settled, before),
   })
 
   proof recording_carries_forward(settled.payees, (old book).nights, book.nights, book.payrolls)

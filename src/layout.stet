@@ -1,7 +1,9 @@
-// What the sheet, the statement and the list of balances have in common.
+// The tables and wording that the sheet, the statement and the list of balances share.
 import printf
 import unicode
+import ./fields { clock_text }
 import ./money { Money }
+import ./night { Span }
 
 // A table below its title.
 pub fn section(title: Str, rows: [List<Text>], alignments: [unicode.Align]) -> Text {
@@ -13,6 +15,8 @@ pub fn section(title: Str, rows: [List<Text>], alignments: [unicode.Align]) -> T
 pub fn balance_text(balance: Money) -> Text {
   if balance > 0 { "{balance} short" } else if balance < 0 { "{-balance} over" } else { "even" }
 }
+
+pub fn span_text(span: Span) -> Text { "{clock_text(span.start)}-{clock_text(span.end)}" }
 
 // The ledger keeps what was printed as a list of lines.
 pub fn to_lines(text: Str) -> List<Text> { text.lines().map(line => Text(line)) }

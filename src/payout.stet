@@ -1,5 +1,4 @@
 // Works out a whole night's payout.
-import time
 import ./cash { Till, cents_in, values_in }
 import ./earnings { earned_cents, tips_while_working }
 import ./handout { is_in_order }
@@ -22,13 +21,7 @@ fn Payee.is_within_limit(self, max_over: Amount) -> Bool {
 }
 
 // The till has an envelope for each payee, and each split has a share for each, in the same order.
-pub data Payout {
-  date: time.Date,
-  splits: List<Split>,
-  payees: List<Payee>,
-  till: Till,
-  is_best: Bool,
-}
+pub data Payout { splits: List<Split>, payees: List<Payee>, till: Till, is_best: Bool }
 
 // All of the night's tips, in cash and on cards, have someone to go to.
 pub spec fn has_sharers(night: Night) -> Bool {
@@ -90,9 +83,7 @@ pub fn settle(
 ) -> Payout {
   // A night is refused only if some tips have nobody to go to, whatever the drawer or the balances.
   claim succeeds == has_sharers(night)
-  claim if succeeds {
-    result.date == night.date and has_right_payees(result.payees, night, balances)
-  }
+  claim if succeeds { has_right_payees(result.payees, night, balances) }
 
   // Each period is shared fairly among the payees, in cash and on cards.
   claim if succeeds {
@@ -129,7 +120,7 @@ pub fn settle(
     panic("the search keeps each envelope within its limit")
   }
 
-  Payout { date: night.date, splits, payees, till, is_best }
+  Payout { splits, payees, till, is_best }
 }
 
 // `is_best` is false if the search stopped before it could rule out a closer fill.

@@ -1,31 +1,16 @@
 // The sheet that the staff see. It has every number that they need to check it with a calculator.
-import time
 import unicode
 import ./cash { Stack, Till }
-import ./fields { clock_text }
-import ./layout { balance_text, section }
+import ./heading
+import ./layout { balance_text, section, span_text }
 import ./money { Money }
-import ./night { Night, Period, Shift, Span }
+import ./night { Night }
 import ./payout { Payee, Payout }
 import ./shares { Split, Term }
+import ./tally { Standing }
 
-// A longer gap since the last night is pointed out, since it may be a mistyped date.
-const usual_gap_days = 14
-
-// So is a longer shift, since it may have a time from the 12-hour clock.
-const usual_shift_hours = 12
-
-// `previous`, `balances` and `paid_through` are the ledger's, from before this night.
-pub fn render(
-  night: Night,
-  payout: Payout,
-  previous: time.Date?,
-  balances: Map<Text, Money>,
-  paid_through: time.Date?,
-) -> List<Text> {
-  var top = "Tips for {payout.date}\n{origin(night, previous, balances)}{hours_warnings(night)}"
-  if paid_through is some(date) { top.add("Payroll is paid through {date}.\n") }
-  var sections: List<Text> = [top]
+pub fn render(night: Night, payout: Payout, before: Standing) -> List<Text> {
+  var sections: List<Text> = [heading.render(night, before)]
   for split in payout.splits.sorted_by(split => split.period.span.start) {
     sections.push(period_section(split))
   }
@@ -35,59 +20,6 @@ pub fn render(
   sections.push(verdict(payout, night.max_over))
   layout.to_lines(sections.join("\n"))
 }
-
-// Shows at a glance if the wrong ledger is in use, a night was never closed, or a date or a name is
-// mistyped.
-fn origin(night: Night, previous: time.Date?, balances: Map<Text, Money>) -> Text {
-  last = previous else return "This is the first night in the ledger.\n"
-  var text = "Balances are brought forward from {last}.\n"
-  days = night.date.day_number() - last.day_number()
-  if days > usual_gap_days {
-    text.add("Check the date: this night is {days} days after that one.\n")
-  }
-
-  names = newcomers(night, balances)
-  if not names.is_empty() { text.add("New to the ledger: {names.join(", ")}.\n") }
-  text
-}
-
-fn newcomers(night: Night, balances: Map<Text, Money>) -> List<Text> {
-  claim every person: Text {
-    result.has(person)
-      == (night.shifts.any(shift => shift.person == person) and not balances.has(person))
-  }
-
-  claim every person in result { result.count(each => each == person) == 1 }
-
-  night.crew()
-    .filter(person => not balances.has(person))
-    .sorted_by(person => unicode.name_key(person))
-}
-
-// Points out the shifts that may have been typed by the 12-hour clock.
-fn hours_warnings(night: Night) -> Text {
-  var text = ""
-  for shift in night.shifts.sorted_by(shift => (unicode.name_key(shift.person), shift.span.start)) {
-    doubt = doubt_about(shift, night.periods) else continue
-    text.add("Check the hours: {shift.person}'s shift of {span_text(shift.span)} is {doubt}.\n")
-  }
-
-  text
-}
-
-fn doubt_about(shift: Shift, periods: [Period]) -> Text? {
-  if shift.role.weight == 0 {
-    none
-  } else if shift.span.end - shift.span.start > usual_shift_hours * 60 {
-    "more than {usual_shift_hours} hours long"
-  } else if periods.all(period => shift.span.shared_minutes(period.span) == 0) {
-    "in no period"
-  } else {
-    none
-  }
-}
-
-fn span_text(span: Span) -> Text { "{clock_text(span.start)}-{clock_text(span.end)}" }
 
 fn period_section(split: Split) -> Text {
   period = split.period

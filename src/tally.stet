@@ -1,4 +1,5 @@
 // Adds up the ledger's nights and payrolls, into each person's balance and totals.
+import time
 import ./ledger { ClosedNight, Entry, Ledger, Payroll, Short }
 import ./money { Amount, Money }
 
@@ -31,6 +32,20 @@ pub spec fn total_cents(nights: [ClosedNight], person: Text, amount: fn(Entry) -
 pub spec fn is_in_ledger(nights: [ClosedNight], payrolls: [Payroll], person: Text) -> Bool {
   nights.any(night => night.entries.any(entry => entry.person == person))
     or payrolls.any(payroll => payroll.shorts.any(short => short.person == person))
+}
+
+// Where a ledger stands, which is all that the next night needs from it.
+pub data Standing { last_date: time.Date?, paid_through: time.Date?, balances: Map<Text, Money> }
+
+pub fn standing(book: Ledger) -> Standing {
+  claim result.last_date == book.last_date() and result.paid_through == book.paid_through()
+  claim identical(result.balances, balances(book))
+
+  Standing {
+    last_date: book.last_date(),
+    paid_through: book.paid_through(),
+    balances: balances(book),
+  }
 }
 
 // Returns a balance for everyone in the ledger, even if it's 0.
