@@ -1,5 +1,5 @@
 #!/bin/sh
-# Runs the built program, $PROGRAM, through the README's example. It starts in an empty folder.
+# Runs the built program, $PROGRAM, on its own example night. It starts in an empty folder.
 set -eu
 
 expect_text() {
