@@ -36,6 +36,7 @@ pub fn totals(splits: [Split], crew: [Text], tender: Tender) -> List<Money> {
 
   var sums = List.filled(crew.size, Money(0))
   for split in splits {
+    // Nobody is in the crew twice, so the share at my position is the only one with my name.
     prove every at, share in split.shares {
       cents_for(crew[at], split.shares, tender) == share_cents(share, tender)
     } by {

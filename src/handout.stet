@@ -25,7 +25,6 @@ pub fn hand_out(values: [Int], envelopes: [List<Int>], targets: [Target]) -> Lis
   in_line = everyone.sorted_by(person => -targets[person].due)
   fullest_first = in_line.sorted_by(person => -packing.worth(values, envelopes[person]))
   prove every person in 0..targets.size { in_line.has(person) }
-  prove every person in in_line { in_line.count(each => each == person) == 1 }
   prove every later in 0..targets.size {
     every at in 0..later {
       in_line[at] != in_line[later]

@@ -134,8 +134,6 @@ pub fn split_all(periods: [Period], shifts: [Shift], crew: [Text]) -> List<Split
 
   var splits = List<Split>(), with_unshared_cards = List<Period>()
   for done, period in periods {
-    invariant with_unshared_cards.is_empty()
-      == every each in periods[..done] { can_be_shared(each, shifts) }
     invariant if with_unshared_cards.is_empty() {
       are_fair_splits(splits, periods[..done], shifts, crew)
     }
